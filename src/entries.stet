@@ -1,0 +1,25 @@
+// What the processes agree on: the entries of the list, and the folders that vote on each one.
+import json { Json }
+
+// A random number that names a folder, a proposer or a proposal. It has at most 15 digits, which
+// any JSON reader keeps exact.
+pub const id_limit = 1_000_000_000_000_000
+pub type Id = Int where 0 <= it < id_limit
+
+pub fn new_id() -> Id { Random.below(id_limit) }
+
+// An entry's number in the list.
+pub type Position = Int where it >= 1
+
+// The folders that vote on a position. Folder number 1 comes first.
+pub type Voters = List<Id>
+  where it.size >= 1 and every i in 0..it.size {
+    every j in 0..i { it[i] != it[j] }
+  }
+
+// The id tells apart two proposals of the same text, so that each proposer knows its own.
+pub data Command is Json { id: Id, text: Text }
+
+pub type Entry = command(Command)
+
+pub Entry is Json

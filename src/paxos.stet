@@ -58,13 +58,23 @@ pub fn highest(slips: [Slip]) -> Slip? {
 
 pub type Obstacle = no_majority | outbid(Ballot)
 
+pub spec fn has_replied(replies: [Reply], folder: Id) -> Bool {
+  any reply in replies { reply.folder == folder }
+}
+
+// A majority of the voters replied, and no reply shows a higher ballot.
+pub spec fn is_clear(voters: [Id], ballot: Ballot, replies: [Reply]) -> Bool {
+  2 * voters.count(voter => has_replied(replies, voter)) > voters.size and every reply in replies {
+    every slip in reply.slips { not slip.ballot.is_above(ballot) }
+  }
+}
+
 // Says what stops a ballot from going on, given what its proposer read after writing a slip.
 pub fn obstacle(voters: [Id], ballot: Ballot, replies: [Reply]) -> Obstacle? {
-  claim (result is none)
-    == (is_majority(voters, folders_of(replies)) and every reply in replies {
-      every slip in reply.slips { not slip.ballot.is_above(ballot) }
-    })
+  claim (result is none) == is_clear(voters, ballot, replies)
 
+  spec folders = folders_of(replies)
+  proof count_same(voters, voter => folders.has(voter), voter => has_replied(replies, voter))
   if not is_majority(voters, folders_of(replies)) { return :no_majority }
   top = try highest(slips_of(replies))
   if top.ballot.is_above(ballot) { :outbid(top.ballot) } else { none }
@@ -81,10 +91,26 @@ pub fn highest_offer(replies: [Reply]) -> Slip? {
   highest(slips_of(replies).filter(slip => slip.offer is not none))
 }
 
+// Every offer that was read is matched or outranked by an offer of `entry` that was read.
+pub spec fn may_offer(replies: [Reply], entry: Entry) -> Bool {
+  every reply in replies {
+    every slip in reply.slips {
+      slip.offer is none or has_offer_from(replies, entry, slip.ballot)
+    }
+  }
+}
+
+pub spec fn has_offer_from(replies: [Reply], entry: Entry, lowest: Ballot) -> Bool {
+  any reply in replies {
+    any slip in reply.slips { slip.offer == entry and not lowest.is_above(slip.ballot) }
+  }
+}
+
 // Chooses what to offer, given what was read after a claim.
 pub fn entry_to_offer(replies: [Reply], own: Entry?) -> Entry? {
   // A proposer adopts the highest-ballot value that it finds before offering its own.
   claim result == if highest_offer(replies) is some(found) { found.offer } else { own }
+  claim if result is some(entry) { may_offer(replies, entry) }
 
   highest_offer(replies)?.offer else own
 }

@@ -23,3 +23,14 @@ pub data Command is Json { id: Id, text: Text }
 pub type Entry = command(Command)
 
 pub Entry is Json
+
+// A place in the list, and the folders that vote on it.
+pub data Slot is Json { position: Position, voters: Voters }
+
+pub data Decision { slot: Slot, entry: Entry }
+
+pub Decision is Json { is_saved = true }
+
+pub fn Decision.next_slot(self) -> Slot {
+  Slot { position: @slot.position + 1, voters: @slot.voters }
+}

@@ -1,7 +1,12 @@
 // The files in one folder. No call here waits for a lock.
 //
-//     label          which group the folder belongs to, and its own id
-//     store-ID/      everything that the folder with that id has been given
+//     label                             the folder's group, and its own id
+//     store-ID/ballots/7/2-123.claim    proposer 123's claim for round 2 of position 7
+//     store-ID/ballots/7/2-123.offer    its offer in that round
+//     store-ID/decided/7                the record of position 7's decision
+//
+// A ballot file is written once, by its own proposer, and is never replaced or removed. Anybody who
+// knows a decision may write its record, and they all write the same bytes.
 //
 // An id is never used again once its label is lost. So what a slow process writes to an emptied
 // folder can't pass for the work of the folder that's rebuilt in its place.
@@ -9,7 +14,8 @@ import cores
 import io
 import json { Json }
 import tasks
-import ./entries { Id, Voters }
+import ./entries { Decision, Id, Position, Voters }
+import ./paxos { Slip }
 import ./seal { seal, unseal }
 
 // A group is known by its founders, which are the folders that vote on position 1.
@@ -53,6 +59,11 @@ fn open(path: Path) -> io.Folder {
   io.Folder.open_to_edit(path) catch io.Error { reason: :missing, .. } { fail Trouble.missing }
 }
 
+fn read_label(folder: io.Folder) -> Label {
+  file = folder.read(label_file) catch io.Error { reason: :missing, .. } { fail Trouble.unlabeled }
+  unseal<Label>(file) else fail Trouble.damaged(label_file)
+}
+
 // True if the folder may be given a label. One with a damaged label has to be emptied first.
 pub fn is_blank(path: Path) -> Bool {
   folder = open(path) catch Trouble(_) { return true }
@@ -68,4 +79,103 @@ pub fn create(path: Path, label: Label) {
   folder.make_folders("{store}/decided")
   folder.stage(label_file, seal(label), at: "{store}/{label_file}")
   folder.rename_new("{store}/{label_file}", label_file)
+}
+
+// A labeled folder, for the length of one visit.
+pub program_only type Store { pub readonly label: Label, ballots: io.Folder, decided: io.Folder }
+
+fn open_part(folder: io.Folder, label: Label, part: Str) -> io.Folder {
+  name = "{store_name(label.id)}/{part}"
+  folder.subfolder(name) catch io.Error { reason: :missing, .. } { fail Trouble.damaged(name) }
+}
+
+// Does some work on a labeled folder, and returns its label and the work's result.
+pub fn visit<R: Owned>(path: Path, work: fn(Store) -> R fails Trouble | io.Error) -> (Label, R) {
+  folder = open(path)
+  label = read_label(folder)
+  value = work(Store {
+    label,
+    ballots: open_part(folder, label, "ballots"),
+    decided: open_part(folder, label, "decided"),
+  })
+
+  // If the folder was emptied meanwhile, the work may have missed files that used to be there.
+  if read_label(folder) != label { fail Trouble.unlabeled }
+  (label, value)
+}
+
+fn Store.damage(self, file: Str) -> Trouble { :damaged("{store_name(@label.id)}/{file}") }
+
+data BallotFile { position: Position, slip: Slip }
+
+BallotFile is Json { is_saved = true }
+
+fn BallotFile.name(self) -> Text {
+  "{@position}/{@slip.ballot.name()}.{if @slip.offer is none { "claim" } else { "offer" }}"
+}
+
+fn Store.write_slip(self, position: Position, slip: Slip) {
+  file = BallotFile { position, slip }
+  @ballots.make_folders("{position}")
+  @ballots.save_new(file.name(), seal(file)) catch io.Error { reason: :exists, .. } {
+    // An earlier try timed out, and may not have reached its sync.
+    @ballots.sync("{position}")
+  }
+}
+
+fn Store.ballot_names(self, position: Position) -> List<Text> {
+  names = @ballots.list_names("{position}") catch io.Error { reason: :missing, .. } { return [] }
+  names.filter(name => not name.starts_with("."))  // A file is hidden until it's whole.
+}
+
+// A damaged file may have been the highest ballot, so it costs the folder its vote here.
+fn Store.read_slip(self, position: Position, name: Str) -> Slip {
+  path = "{position}/{name}"
+  if unseal<BallotFile>(@ballots.read(path)) is some(file) and file.name() == path {
+    return file.slip
+  }
+
+  fail @damage("ballots/{path}")
+}
+
+// One phase of a ballot: makes the slip durable, and only then reads every slip for the position.
+pub fn Store.exchange(self, position: Position, slip: Slip) -> List<Slip> {
+  claim before Store.ballot_names(_, listed) { Store.write_slip(_, listed, slip) returned _ }
+  claim if succeeds { result.has(slip) }
+
+  @write_slip(position, slip)
+  slips = @ballot_names(position).map(name => @read_slip(position, name))
+  if not slips.has(slip) { fail @damage("ballots/{position}") }
+  slips
+}
+
+// What a folder has for a position's decision.
+pub type Record = held(Decision) | absent | damaged
+
+pub fn Record.decision(self) -> Decision? {
+  if self is :held(decision) { decision } else { none }
+}
+
+pub fn Store.read_record(self, position: Position) -> Record {
+  file = @decided.read("{position}") catch io.Error { reason: :missing, .. } { return :absent }
+  if unseal<Decision>(file) is some(decision) and decision.slot.position == position {
+    :held(decision)
+  } else {
+    :damaged
+  }
+}
+
+// Makes the record durable. It replaces a damaged one, but never one that says something else.
+pub fn Store.write_record(self, decision: Decision) {
+  name = "{decision.slot.position}"
+  match @read_record(decision.slot.position) {
+    :held(held) if held == decision => @decided.sync()
+    :held(_) => fail @damage("decided/{name}")
+    :absent | :damaged => @decided.save(name, seal(decision))
+  }
+}
+
+// Returns the positions that have a record file, in order. The files may be damaged.
+pub fn Store.recorded_positions(self) -> List<Position> {
+  @decided.list_names().filter_map(name => Position.of(try name.to_int())).sorted()
 }

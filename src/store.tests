@@ -1,0 +1,70 @@
+import system { FakeDisk }
+import ./entries { Command, Slot }
+import ./paxos { Ballot }
+
+with Fs, Disk, FileInfo, FileControl = FakeDisk.new()
+
+const label = Label { founders: [5, 6, 7], id: 5 }
+
+fn claim_by(proposer: Id) -> Slip { Slip { ballot: Ballot { round: 1, proposer } } }
+
+fn decision(position: Position, text: Str) -> Decision {
+  Decision {
+    slot: Slot { position, voters: label.founders },
+    entry: :command(Command { id: 1, text }),
+  }
+}
+
+fn exchange(position: Position, slip: Slip) -> List<Slip> {
+  visit("a", store => store.exchange(position, slip)).1
+}
+
+fn record_at(position: Position) -> Record { visit("a", store => store.read_record(position)).1 }
+fn record(decided: Decision) { _ = visit("a", store => store.write_record(decided)) }
+
+test "an exchange shows every slip for its own position, and survives a power loss" {
+  create("a", label)
+  expect exchange(1, claim_by(8)) == [claim_by(8)]
+  expect exchange(2, claim_by(3)) == [claim_by(3)]
+  Disk.restart(each(0..9))
+  expect exchange(1, claim_by(9)) == [claim_by(8), claim_by(9)]
+  expect exchange(1, claim_by(9)) == [claim_by(8), claim_by(9)]
+}
+
+test "a damaged or misplaced ballot file stops the folder from voting on that position" {
+  create("a", label)
+  _ = exchange(1, claim_by(8))
+  misplaced = seal(BallotFile { position: 2, slip: claim_by(8) })
+  Fs.files["a/store-5/ballots/1/1-8.claim"] = copy each("", "junk", misplaced).bytes
+  expect exchange(1, claim_by(9)) fails Trouble.damaged("store-5/ballots/1/1-8.claim")
+  expect exchange(2, claim_by(9)) == [claim_by(9)]
+}
+
+test "a folder that's missing or has lost a part can't be visited" {
+  expect record_at(1) fails Trouble.missing
+  create("a", label)
+  io.remove_tree("a/store-5/ballots")
+  expect record_at(1) fails Trouble.damaged("store-5/ballots")
+  io.remove("a/label")
+  expect record_at(1) fails Trouble.unlabeled
+}
+
+test "a visit is void if the folder is emptied and labeled anew during it" {
+  create("a", label)
+  expect visit("a", _ => {
+    io.remove("a/label")
+    create("a", Label { ..label, id: 9 })
+  }) fails Trouble.unlabeled
+}
+
+test "a record replaces a damaged one, but not a different one" {
+  create("a", label)
+  expect record_at(10) == :absent
+  Fs.files["a/store-5/decided/10"] = copy "junk".bytes
+  expect record_at(10) == :damaged
+  record(decision(10, "x"))
+  record(decision(9, "x"))
+  expect record(decision(10, "y")) fails Trouble.damaged("store-5/decided/10")
+  expect record_at(10) == :held(decision(10, "x"))
+  expect visit("a", store => store.recorded_positions()).1 == [9, 10]
+}

@@ -34,3 +34,12 @@ pub Decision is Json { is_saved = true }
 pub fn Decision.next_slot(self) -> Slot {
   Slot { position: @slot.position + 1, voters: @slot.voters }
 }
+
+// A command is quoted as in JSON, so that any text takes one line.
+pub fn Entry.describe(self) -> Text {
+  match self {
+    :command(command) => json.quote(command.text)
+  }
+}
+
+pub fn Decision.line(self) -> Text { "{@slot.position} {@entry.describe()}" }

@@ -1,10 +1,13 @@
-// The folders that a command was given.
+// The folders that a command was given, and how to ask them all at once.
 import io
-import ./store { Trouble }
+import tasks
+import ./entries { Decision, Id, Position, Slot, Voters }
+import ./store { Label, Store, Trouble }
 
 pub type Failure =
   | refused(Text)      // The folders that were named don't suit the command.
   | unavailable(Text)  // Too many of them have failed.
+  | in_doubt(Text)     // The same, but an entry was offered, and may yet be decided.
 
 // `name` is the path as it's shown in messages.
 pub data Folder { path: Path, name: Text }
@@ -18,4 +21,145 @@ pub fn Folder.run<R: Owned>(
   store.in_time(timeout, work) catch trouble {
     fail Failure.unavailable("{@name} {trouble.describe()}")
   }
+}
+
+// A folder, and how its latest visit went. `silences` counts the timeouts in a row.
+pub type Site {
+  pub readonly folder: Folder,
+  pub readonly label: Label? = none,
+  pub readonly trouble: Trouble? = none,
+  silences: Int = 0,
+}
+
+// `site` is the folder's index in its Group, and `id` is from the label that it had at the time.
+pub data Answer<R> { site: Size, id: Id, value: R }
+
+type Visit<R> = answered(Label, R) | troubled(Trouble) | skipped
+
+pub type Group {
+  pub readonly sites: List<Site>,
+  pub readonly timeout: Duration,
+  founders: Voters? = none,  // This is none until some folder has shown its label.
+}
+
+// Reads the labels, and refuses folders of different groups, or two with the same id.
+pub fn Group.open(folders: [Folder], timeout: Duration) -> Group {
+  var group = Group { sites: folders.map(folder => Site { folder }), timeout }
+  labels = group.ask(store => store.label)
+  for index, answer in labels {
+    for earlier in labels[..index] {
+      both = "{group.name_of(earlier.site)} and {group.name_of(answer.site)}"
+      if earlier.value.founders != answer.value.founders {
+        fail Failure.refused("{both} belong to different groups")
+      }
+
+      if earlier.id == answer.id {
+        fail Failure.refused("{both} are the same folder, or copies")
+      }
+    }
+  }
+
+  group.founders = labels.first()?.value.founders
+  group
+}
+
+pub fn Group.name_of(self, site: Size) -> Str { @sites[site].folder.name }
+
+pub fn Group.first_slot(self) -> Slot {
+  voters = @founders else fail Failure.unavailable("none of the folders has a readable label")
+  Slot { position: 1, voters }
+}
+
+// Visits the folders side by side, and returns the answers in the folders' order. One that has
+// timed out is left alone, so that it delays a run only once. But if too few answer it gets a
+// second chance, since it may have been this process that was frozen.
+pub fn Group.ask<R: Owned>(
+  edit self,
+  work: concurrent fn(Store) -> R fails Trouble | io.Error,
+) -> List<Answer<R>> {
+  var answers = @ask_sites(silences: 0, work)
+  if answers.size <= (@founders?.size else @sites.size) / 2 {
+    answers.append(@ask_sites(silences: 1, work))
+    answers.sort_by(answer => answer.site)
+  }
+
+  answers
+}
+
+fn Group.ask_sites<R: Owned>(
+  edit self,
+  silences: Int,
+  work: concurrent fn(Store) -> R fails Trouble | io.Error,
+) -> List<Answer<R>> {
+  visits = tasks.map(@sites, site => {
+    if site.silences == silences { @visit(site.folder.path, work) } else { :skipped }
+  })
+
+  var answers = List<Answer<R>>()
+  for index, visit in take visits {
+    edit site = @sites[index]
+    match take visit {
+      :answered(label, value) => {
+        answers.push(Answer { site: index, id: label.id, value })
+        site = Site { folder: site.folder, label }
+      }
+      :troubled(trouble) => {
+        site.silences = if trouble is :silent { silences + 1 } else { 0 }
+        site.trouble = trouble
+      }
+      :skipped => {}
+    }
+  }
+
+  answers
+}
+
+fn Group.visit<R: Owned>(
+  self,
+  path: Path,
+  work: concurrent fn(Store) -> R fails Trouble | io.Error,
+) -> Visit<R> {
+  (label, value) = store.in_time(@timeout, () => store.visit(path, store => {
+    if @founders is some(ours) and store.label.founders != ours { fail Trouble.foreign }
+    work(store)
+  })) catch trouble {
+    return :troubled(trouble)
+  }
+
+  :answered(label, value)
+}
+
+// Describes each folder whose latest visit failed.
+pub fn Group.troubles(self) -> List<Text> {
+  @sites.filter_map(site => "{site.folder.name} {(try site.trouble).describe()}")
+}
+
+// Returns the decision that some records show. They can differ only if files were tampered with.
+pub fn agreed(records: [Decision]) -> Decision? {
+  first = try records.first()
+  if records.any(record => record != first) {
+    fail Failure.unavailable("the records of position {first.slot.position} contradict each other")
+  }
+
+  first
+}
+
+pub fn Group.read_decision(edit self, position: Position) -> Decision? {
+  agreed(@ask(store => store.read_record(position)).filter_map(answer => answer.value.decision()))
+}
+
+pub fn Group.record(edit self, decision: Decision) {
+  _ = @ask(store => store.write_record(decision))
+}
+
+// Returns the slot after the last decision that has a readable record.
+pub fn Group.frontier(edit self) -> Slot {
+  var positions = @ask(store => store.recorded_positions()).flat_map(answer => answer.value)
+  positions.sort()
+  positions.dedup()
+  for position in reverse positions {
+    if @read_decision(position) is some(decision) { return decision.next_slot() }
+  }
+
+  @first_slot()
 }

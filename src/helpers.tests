@@ -1,5 +1,5 @@
 // Helpers for the tests that run the real program on a simulated machine.
-import server/scenarios { CommandResult, main_host, run_command }
+import server/scenarios { CommandResult, main_host, remove_file, run_command }
 import ./main
 
 pub fn with_tool(scene: fn()) { scenarios.run(main.main, autostart: false, scene) }
@@ -14,9 +14,21 @@ pub fn with_group(scene: fn()) {
 
 pub fn printed(stdout: Str) -> CommandResult { CommandResult { stdout } }
 
-pub fn stopped(exit_code: Int, message: Str) -> CommandResult {
-  CommandResult { exit_code, stderr: "agree: {message}\n" }
+// What's printed on standard error for some lines of messages.
+pub fn messages(lines: Str) -> Text { lines.lines().map(line => "agree: {line}\n").join("") }
+
+pub fn stopped(exit_code: Int, lines: Str) -> CommandResult {
+  CommandResult { exit_code, stderr: messages(lines) }
 }
+
+pub const is_emptied = "is empty or has lost its label, so it can't vote until it's rebuilt"
+
+pub fn empty(folder: Str) {
+  for path in all_files().keys().filter(path => path.starts_with("{folder}/")) { remove_file(path) }
+}
+
+// Returns the paths that contain `part`.
+pub fn files_in(part: Str) -> List<Text> { all_files().keys().filter(path => path.contains(part)) }
 
 pub fn all_files() -> Map<Text, List<u8>> {
   var files = Map<Text, List<u8>>()

@@ -3,7 +3,8 @@ import cli
 import io
 import printf
 import system
-import ./group { Failure, Folder }
+import ./group { Failure, Folder, Group }
+import ./proposer
 import ./setup
 
 // Agrees with other processes on one list of commands, through a majority of storage folders.
@@ -13,15 +14,41 @@ data Options {
 }
 
 type Action =
-  | init(folders: Folders)  // make a new group of blank folders
+  | init(folders: Folders)              // make a new group of blank folders
+  | propose(folders: Folders, Propose)  // add commands to the list
 
+data Propose {
+  commands: Commands,  // the command to add; repeat it to add several in order
+}
+
+type Commands = List<Text> where it.size > 0, "is required"
 type Folders = List<cli.File> where it.size > 0
 type Timeout = Duration where it > 0s, "must be more than 0s"
 
 Options is cli.Cli { timeout as "-t --timeout DURATION", action as "COMMAND" }
+Propose is cli.Cli { commands as "-c --command TEXT" }
 
 fn folder_of(file: cli.File) -> Folder {
   Folder { path: file.path(), name: printf.replace_control_chars(file.text()) }
+}
+
+fn warn(message: Str) { io.print_error("agree: {message}") }
+
+// Runs a command on the group, and then names the folders that have failed, however it ended.
+fn with_group(files: [cli.File], timeout: Duration, work: fn(edit Group) fails Failure) {
+  var group = Group.open(files.map(folder_of), timeout), failure: Failure? = none
+  work(edit group) catch e { failure = e }
+  for trouble in group.troubles() { warn(trouble) }
+  if failure is some(e) { fail e }
+}
+
+fn propose(edit group: Group, commands: [Text]) {
+  var slot = group.frontier()
+  for text in commands {
+    decision = proposer.append(edit group, slot, text)
+    Console.print(decision.line())
+    slot = decision.next_slot()
+  }
 }
 
 fn run(options: Options) {
@@ -30,6 +57,8 @@ fn run(options: Options) {
       setup.init(files.map(folder_of), options.timeout)
       Console.print("Made a group of {files.size.with_noun("folder", "folders")}.")
     }
+    :propose(files, proposal) =>
+      with_group(files, options.timeout, group => propose(edit group, proposal.commands))
   }
 }
 
@@ -43,6 +72,7 @@ fn main() -> u8 {
     return match failure {
       :unavailable(message) => stop(1, message)
       :refused(message) => stop(2, message)
+      :in_doubt(message) => stop(3, message)
     }
   }
 

@@ -1,0 +1,102 @@
+// Runs ballots on real folders, by the rules in paxos.stet.
+import tasks
+import ./entries { Decision, Entry, Id, Slot, new_id }
+import ./group { Failure, Group, agreed }
+import ./paxos { Ballot, Reply, Round, Slip }
+
+// A folder that has the decision's record gives that, and takes no more ballots.
+type Response = record(Decision) | slips(List<Slip>) | not_a_voter
+
+// Writes a slip to each voter and reads the others'. It also returns any decision that's on record.
+fn exchange(edit group: Group, slot: Slot, slip: Slip) -> (Decision?, List<Reply>) {
+  answers = group.ask(store => {
+    if store.read_record(slot.position) is :held(decision) { return Response.record(decision) }
+    if not slot.voters.has(store.label.id) { return Response.not_a_voter }
+    Response.slips(store.exchange(slot.position, slip))
+  })
+
+  var records = List<Decision>(), replies = List<Reply>()
+  for answer in take answers {
+    match take answer.value {
+      :record(decision) => records.push(decision)
+      :slips(slips) => replies.push(Reply { folder: answer.id, slips })
+      :not_a_voter => {}
+    }
+  }
+
+  (agreed(records), replies)
+}
+
+type Outcome =
+  | decided(Decision)
+  | vacant  // Nothing was found, and the proposer has nothing of its own.
+  | stopped(obstacle: paxos.Obstacle, offered: Entry?)
+
+fn run_ballot(edit group: Group, slot: Slot, ballot: Ballot, own: Entry?) -> Outcome {
+  (known, found) = exchange(edit group, slot, Slip { ballot })
+  if known is some(decision) { return :decided(decision) }
+  if paxos.obstacle(slot.voters, ballot, found) is some(obstacle) {
+    return :stopped(obstacle, none)
+  }
+
+  entry = paxos.entry_to_offer(found, own) else return :vacant
+  (known_since, replies) = exchange(edit group, slot, Slip { ballot, offer: entry })
+  if known_since is some(decision) { return :decided(decision) }
+  if paxos.obstacle(slot.voters, ballot, replies) is some(obstacle) {
+    return :stopped(obstacle, entry)
+  }
+
+  :decided(Decision { slot, entry })
+}
+
+const first_pause = 4ms
+
+// Runs ballots until the slot is decided, and records the decision. With no entry of its own, it
+// returns none if nothing was offered there.
+pub fn settle(edit group: Group, slot: Slot, own: Entry?) -> Decision? {
+  claim if succeeds and own is not none { result is not none }
+
+  // A new id keeps these ballots apart from all others, even those of this process.
+  proposer = new_id()
+  var round: Round = 1, pause = first_pause, has_offered_own = false
+  loop {
+    match run_ballot(edit group, slot, Ballot { round, proposer }, own) {
+      :decided(decision) => {
+        group.record(decision)
+        return decision
+      }
+      :vacant => return none
+      :stopped(obstacle, offered) => {
+        if offered is not none and offered == own { has_offered_own = true }
+        :outbid(rival) = obstacle else fail lost_majority(slot, has_offered_own)
+        round = rival.round + 1
+      }
+    }
+
+    // A random pause lets one of the rivals finish. It never depends on what they do.
+    _ = tasks.sleep(pause * Random.below(1000) / 1000)
+    pause = min(pause * 2, group.timeout * 2)
+  }
+}
+
+fn lost_majority(slot: Slot, has_offered_own: Bool) -> Failure {
+  problem =
+    "position {slot.position} needs {slot.voters.size / 2 + 1} of its {slot.voters.size} folders"
+  if has_offered_own {
+    :in_doubt("{problem}; the proposal was offered there, and may yet be decided")
+  } else {
+    :unavailable("{problem}; nothing new was decided")
+  }
+}
+
+// Offers a command at each slot from `start` on, until it's decided. It moves on only once it knows
+// that a slot went to something else, so the command can't be decided twice.
+pub fn append(edit group: Group, start: Slot, text: Str) -> Decision {
+  own: Entry = :command(entries.Command { id: new_id(), text })
+  var slot = start
+  loop {
+    decision = settle(edit group, slot, own) else panic("a proposer with an entry offers one")
+    if decision.entry == own { return decision }
+    slot = decision.next_slot()
+  }
+}

@@ -27,6 +27,10 @@ pub Entry is Json
 // A place in the list, and the folders that vote on it.
 pub data Slot is Json { position: Position, voters: Voters }
 
+pub fn Slot.quorum_needed(self) -> Text {
+  "position {@position} needs {@voters.size / 2 + 1} of its {@voters.size} folders"
+}
+
 pub data Decision { slot: Slot, entry: Entry }
 
 pub Decision is Json { is_saved = true }

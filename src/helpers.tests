@@ -35,3 +35,7 @@ pub fn all_files() -> Map<Text, List<u8>> {
   main_host().edit_disk(disk => files = copy disk.files)
   files
 }
+
+pub fn remove_all(part: Str) {
+  for path in files_in(part) { remove_file(path) }
+}

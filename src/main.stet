@@ -4,6 +4,7 @@ import io
 import printf
 import system
 import ./group { Failure, Folder, Group }
+import ./history
 import ./proposer
 import ./setup
 
@@ -16,6 +17,7 @@ data Options {
 type Action =
   | init(folders: Folders)              // make a new group of blank folders
   | propose(folders: Folders, Propose)  // add commands to the list
+  | log(folders: Folders)               // print the list
 
 data Propose {
   commands: Commands,  // the command to add; repeat it to add several in order
@@ -51,6 +53,12 @@ fn propose(edit group: Group, commands: [Text]) {
   }
 }
 
+fn print_log(edit group: Group) {
+  (position, has_offer) =
+    history.each_decision(edit group, decision => Console.print(decision.line()))
+  if has_offer { warn("position {position} has an offer, and is still open") }
+}
+
 fn run(options: Options) {
   match options.action {
     :init(files) => {
@@ -59,6 +67,7 @@ fn run(options: Options) {
     }
     :propose(files, proposal) =>
       with_group(files, options.timeout, group => propose(edit group, proposal.commands))
+    :log(files) => with_group(files, options.timeout, group => print_log(edit group))
   }
 }
 

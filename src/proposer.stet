@@ -80,12 +80,10 @@ pub fn settle(edit group: Group, slot: Slot, own: Entry?) -> Decision? {
 }
 
 fn lost_majority(slot: Slot, has_offered_own: Bool) -> Failure {
-  problem =
-    "position {slot.position} needs {slot.voters.size / 2 + 1} of its {slot.voters.size} folders"
   if has_offered_own {
-    :in_doubt("{problem}; the proposal was offered there, and may yet be decided")
+    :in_doubt("{slot.quorum_needed()}; the proposal was offered there, and may yet be decided")
   } else {
-    :unavailable("{problem}; nothing new was decided")
+    :unavailable("{slot.quorum_needed()}; nothing new was decided")
   }
 }
 

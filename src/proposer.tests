@@ -1,7 +1,5 @@
-import server/scenarios {
-  CommandResult, read_file, remove_file, run_command, set_disk_fault, write_file,
-}
-import ./helpers { empty, files_in, is_emptied, messages, printed, stopped, with_group }
+import server/scenarios { CommandResult, read_file, run_command, set_disk_fault, write_file }
+import ./helpers { empty, files_in, is_emptied, messages, printed, remove_all, stopped, with_group }
 
 const no_majority = "position 1 needs 2 of its 3 folders; nothing new was decided"
 
@@ -42,7 +40,7 @@ test "an emptied folder can't vote" with scenarios {
 test "an offer that one folder remembers is adopted" with scenarios {
   with_group(() => {
     _ = run_command("propose -c first a b")
-    for path in files_in("/decided/") { remove_file(path) }
+    remove_all("/decided/")
     expect run_command("propose -c second b c") == printed("2 \"second\"\n")
     expect files_in("/decided/1").map(path => read_file(path)?.contains("first")) == [true, true]
   })

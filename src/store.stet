@@ -129,14 +129,11 @@ fn Store.ballot_names(self, position: Position) -> List<Text> {
   names.filter(name => not name.starts_with("."))  // A file is hidden until it's whole.
 }
 
-// A damaged file may have been the highest ballot, so it costs the folder its vote here.
-fn Store.read_slip(self, position: Position, name: Str) -> Slip {
+// Returns none if the file is damaged.
+fn Store.read_slip(self, position: Position, name: Str) -> Slip? {
   path = "{position}/{name}"
-  if unseal<BallotFile>(@ballots.read(path)) is some(file) and file.name() == path {
-    return file.slip
-  }
-
-  fail @damage("ballots/{path}")
+  file = try unseal<BallotFile>(@ballots.read(path))
+  if file.name() == path { file.slip } else { none }
 }
 
 // One phase of a ballot: makes the slip durable, and only then reads every slip for the position.
@@ -145,7 +142,11 @@ pub fn Store.exchange(self, position: Position, slip: Slip) -> List<Slip> {
   claim if succeeds { result.has(slip) }
 
   @write_slip(position, slip)
-  slips = @ballot_names(position).map(name => @read_slip(position, name))
+  slips = @ballot_names(position).map(name => {
+    // A damaged file may have been the highest ballot, so it costs the folder its vote here.
+    @read_slip(position, name) else fail @damage("ballots/{position}/{name}")
+  })
+
   if not slips.has(slip) { fail @damage("ballots/{position}") }
   slips
 }
@@ -179,4 +180,29 @@ pub fn Store.write_record(self, decision: Decision) {
 // Returns the positions that have a record file, in order. The files may be damaged.
 pub fn Store.recorded_positions(self) -> List<Position> {
   @decided.list_names().filter_map(name => Position.of(try name.to_int())).sorted()
+}
+
+// All that a folder has for a position. `damaged` names the ballot files that can't be read.
+pub data Sight { record: Record, slips: List<Slip>, damaged: List<Text> }
+
+// Reads a position without changing it. The slips are as good as those that their proposers read,
+// since they come from a listing that began after every one of them was durable.
+pub fn Store.observe(self, position: Position) -> Sight {
+  var names = @ballot_names(position)
+  loop {
+    @ballots.sync("{position}")
+    earlier = replace(edit names, @ballot_names(position))
+    if names == earlier { break }
+  }
+
+  var sight = Sight { record: @read_record(position), slips: [], damaged: [] }
+  for name in names {
+    if @read_slip(position, name) is some(slip) {
+      sight.slips.push(slip)
+    } else {
+      sight.damaged.push(name)
+    }
+  }
+
+  sight
 }

@@ -18,3 +18,5 @@ check() {
 check 0 'Made a group of 3 folders.' init a b c
 check 2 '' init a b c
 check 0 '1 "open valve"' propose -c 'open valve' a b c
+check 0 '1 "open valve"' log b c
+check 1 '1 "open valve"' log c

@@ -33,6 +33,30 @@ type Outcome =
   | stopped(obstacle: paxos.Obstacle, offered: Entry?)
 
 fn run_ballot(edit group: Group, slot: Slot, ballot: Ballot, own: Entry?) -> Outcome {
+  // These are the steps that agreement.stet assumes. An offer follows this ballot's claim, if a
+  // majority showed nothing higher, and it repeats the highest offer that was found.
+  claim exchange.calls.size <= 2
+  claim before exchange(_, at, slip) {
+    at == slot
+      and slip.ballot == ballot
+      and (slip.offer is not some(entry)
+        or (last exchange(_, _, first) returned seen
+          and first.offer is none
+          and paxos.is_clear(slot.voters, ballot, seen.1)
+          and paxos.may_offer(seen.1, entry)))
+  }
+
+  // A decision was on record already, or else a majority took its offer and showed nothing higher.
+  claim if succeeds and result is :decided(decision) {
+    last exchange(_, _, slip) returned seen
+      and (seen.0 == decision
+        or (decision.slot == slot
+          and slip.offer == decision.entry
+          and paxos.is_clear(slot.voters, ballot, seen.1)))
+  }
+
+  claim if succeeds and result is :vacant { own is none }
+
   (known, found) = exchange(edit group, slot, Slip { ballot })
   if known is some(decision) { return :decided(decision) }
   if paxos.obstacle(slot.voters, ballot, found) is some(obstacle) {

@@ -23,7 +23,8 @@ pub fn Folder.run<R: Owned>(
   }
 }
 
-// A folder, and how its latest visit went. `silences` counts the timeouts in a row.
+// A folder, and how its visits went. An answer clears its trouble, apart from damage or an error,
+// which the user should still hear of. `silences` counts the timeouts in a row.
 pub type Site {
   pub readonly folder: Folder,
   pub readonly label: Label? = none,
@@ -101,7 +102,9 @@ fn Group.ask_sites<R: Owned>(
     match take visit {
       :answered(label, value) => {
         answers.push(Answer { site: index, id: label.id, value })
-        site = Site { folder: site.folder, label }
+        site.label = label
+        site.silences = 0
+        if site.trouble is not some(:damaged(_) | :failed(_)) { site.trouble = none }
       }
       :troubled(trouble) => {
         site.silences = if trouble is :silent { silences + 1 } else { 0 }
@@ -129,7 +132,6 @@ fn Group.visit<R: Owned>(
   :answered(label, value)
 }
 
-// Describes each folder whose latest visit failed.
 pub fn Group.troubles(self) -> List<Text> {
   @sites.filter_map(site => "{site.folder.name} {(try site.trouble).describe()}")
 }
@@ -148,8 +150,9 @@ pub fn Group.read_decision(edit self, position: Position) -> Decision? {
   agreed(@ask(store => store.read_record(position)).filter_map(answer => answer.value.decision()))
 }
 
-pub fn Group.record(edit self, decision: Decision) {
-  _ = @ask(store => store.write_record(decision))
+// Returns the folders that now hold the record.
+pub fn Group.record(edit self, decision: Decision) -> List<Size> {
+  @ask(store => store.write_record(decision)).map(answer => answer.site)
 }
 
 // Returns the slot after the last decision that has a readable record.

@@ -1,5 +1,5 @@
 // Helpers for the tests that run the real program on a simulated machine.
-import server/scenarios { CommandResult, main_host, remove_file, run_command }
+import server/scenarios { CommandResult, main_host, read_file, remove_file, run_command }
 import ./main
 
 pub fn with_tool(scene: fn()) { scenarios.run(main.main, autostart: false, scene) }
@@ -38,4 +38,12 @@ pub fn all_files() -> Map<Text, List<u8>> {
 
 pub fn remove_all(part: Str) {
   for path in files_in(part) { remove_file(path) }
+}
+
+// Returns the records in a folder, in order of their names.
+pub fn records_of(folder: Str) -> List<Text?> {
+  files_in("/decided/")
+    .filter(path => path.starts_with("{folder}/"))
+    .sorted()
+    .map(path => read_file(path))
 }

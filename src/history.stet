@@ -3,7 +3,7 @@ import ./entries { Decision, Position, Slot }
 import ./group { Answer, Failure, Group, agreed }
 import ./paxos { Reply }
 import ./store { Record, Sight }
-import ./verdict { Verdict }
+import ./verdict
 
 const batch_size = 64
 
@@ -36,26 +36,43 @@ pub fn replies_in(slot: Slot, sights: [Answer<Sight>]) -> List<Reply> {
     .map(sight => Reply { folder: sight.id, slips: sight.value.slips })
 }
 
-// Passes each decision to `handle`, in order. Returns the first open position, and whether anything
-// was offered there. It fails, after the last one that it can show, if there may be more.
-pub fn each_decision(edit group: Group, handle: fn(Decision)) -> (Position, Bool) {
+// `offered` means that a position is open, but has an offer that a ballot could finish.
+pub type Standing = decided(Decision) | offered | vacant
+
+// Reads the ballots of a slot that seems to have no record. `frontier` is from before the walk.
+// This fails if the folders can't show whether the list ends here.
+pub fn look_closer(edit group: Group, slot: Slot, frontier: Slot) -> Standing {
+  position = slot.position
+  sights = group.ask(store => store.observe(position))
+  if agreed(sights.filter_map(sight => sight.value.record.decision())) is some(decision) {
+    return :decided(decision)
+  }
+
+  match verdict.judge(slot.voters, replies_in(slot, sights)) {
+    :decided(_, entry) => :decided(Decision { slot, entry })
+    :open(:outbid(_, _, _) | :minority(_, _)) => :offered
+    :open(_) if position < frontier.position => fail lost_record(position)
+    :open(:too_few_folders) =>
+      fail Failure.unavailable("{slot.quorum_needed()}, so the list may be longer")
+    :open(:untouched | :only_claimed) => :vacant
+  }
+}
+
+fn lost_record(position: Position) -> Failure {
+  :unavailable("position {position} has lost its record")
+}
+
+// Passes each decision to `handle`, in order. Returns the position after them if it has an offer.
+pub fn each_decision(edit group: Group, handle: fn(Decision)) -> Position? {
   frontier = group.frontier()
   var slot = group.first_slot(), reader = Reader()
   loop {
-    position = slot.position
-    decision = decision_in(reader.copies(edit group, position)) else {
-      sights = group.ask(store => store.observe(position))
-      agreed(sights.filter_map(sight => sight.value.record.decision())) else {
-        match verdict.judge(slot.voters, replies_in(slot, sights)) {
-          :decided(_, entry) => Decision { slot, entry }
-          :open(_) if position < frontier.position =>
-            fail Failure.unavailable("position {position} has lost its record")
-          :open(:too_few_folders) =>
-            fail Failure.unavailable("{slot.quorum_needed()}, so the list may be longer")
-          :open(:untouched | :only_claimed) => return (position, false)
-          :open(:outbid(_, _, _) | :minority(_, _)) => return (position, true)
-        }
-      }
+    recorded = decision_in(reader.copies(edit group, slot.position))
+    decision = recorded else match look_closer(edit group, slot, frontier) {
+      :decided(decision) => decision
+      :offered if slot.position < frontier.position => fail lost_record(slot.position)
+      :offered => return slot.position
+      :vacant => return none
     }
 
     handle(decision)

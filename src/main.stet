@@ -6,6 +6,7 @@ import system
 import ./group { Failure, Folder, Group }
 import ./history
 import ./proposer
+import ./repair
 import ./setup
 
 // Agrees with other processes on one list of commands, through a majority of storage folders.
@@ -18,6 +19,7 @@ type Action =
   | init(folders: Folders)              // make a new group of blank folders
   | propose(folders: Folders, Propose)  // add commands to the list
   | log(folders: Folders)               // print the list
+  | repair(folders: Folders)            // bring folders up to date, and finish a stopped ballot
 
 data Propose {
   commands: Commands,  // the command to add; repeat it to add several in order
@@ -45,6 +47,7 @@ fn with_group(files: [cli.File], timeout: Duration, work: fn(edit Group) fails F
 }
 
 fn propose(edit group: Group, commands: [Text]) {
+  if not repair.catch_up(edit group) { warn("some folders are still behind, so run repair") }
   var slot = group.frontier()
   for text in commands {
     decision = proposer.append(edit group, slot, text)
@@ -54,9 +57,23 @@ fn propose(edit group: Group, commands: [Text]) {
 }
 
 fn print_log(edit group: Group) {
-  (position, has_offer) =
-    history.each_decision(edit group, decision => Console.print(decision.line()))
-  if has_offer { warn("position {position} has an offer, and is still open") }
+  open = history.each_decision(edit group, decision => Console.print(decision.line()))
+  if open is some(position) { warn("position {position} has an offer, and is still open") }
+}
+
+fn repair_all(edit group: Group) {
+  done = repair.repair(edit group)
+  for decision in done.settled { Console.print("Settled {decision.line()}.") }
+  for site, count in done.copied {
+    if count > 0 {
+      Console.print("Copied {count.with_noun("record", "records")} to {group.name_of(site)}.")
+    }
+  }
+
+  if not group.troubles().is_empty() { fail Failure.unavailable("not every folder was repaired") }
+  Console.print(
+    "Every folder is up to date, with {(done.next.position - 1).with_noun("entry", "entries")}."
+  )
 }
 
 fn run(options: Options) {
@@ -68,6 +85,7 @@ fn run(options: Options) {
     :propose(files, proposal) =>
       with_group(files, options.timeout, group => propose(edit group, proposal.commands))
     :log(files) => with_group(files, options.timeout, group => print_log(edit group))
+    :repair(files) => with_group(files, options.timeout, group => repair_all(edit group))
   }
 }
 

@@ -86,7 +86,7 @@ pub fn settle(edit group: Group, slot: Slot, own: Entry?) -> Decision? {
   loop {
     match run_ballot(edit group, slot, Ballot { round, proposer }, own) {
       :decided(decision) => {
-        group.record(decision)
+        _ = group.record(decision)  // The ballots hold the decision, even if this fails.
         return decision
       }
       :vacant => return none

@@ -20,3 +20,8 @@ check 2 '' init a b c
 check 0 '1 "open valve"' propose -c 'open valve' a b c
 check 0 '1 "open valve"' log b c
 check 1 '1 "open valve"' log c
+mv c away
+check 0 '2 "close valve"' propose -c 'close valve' a b c
+mv away c
+check 0 'Copied 1 record to c.
+Every folder is up to date, with 2 entries.' repair a b c

@@ -1,0 +1,71 @@
+import server/scenarios { CommandResult, run_command, set_disk_fault, write_file }
+import ./helpers {
+  all_files, empty, files_in, is_emptied, messages, printed, records_of, remove_all, stopped,
+  with_group, with_tool,
+}
+
+const has_two = "Every folder is up to date, with 2 entries.\n"
+
+test "a proposal brings a returning folder up to date" with scenarios {
+  with_group(() => {
+    _ = run_command("propose -c x -c y a b")
+    expect run_command("propose -c z b c") == printed("3 \"z\"\n")
+    expect records_of("c").size == 3 and records_of("c") == records_of("b")
+  })
+}
+
+test "a long absence doesn't hold up a proposal" with scenarios {
+  with_group(() => {
+    _ = run_command("propose {"-c x ".repeat(20)} a b")
+    set_disk_fault(:slow(100ms))
+    expect run_command("propose -c y a b c") == CommandResult {
+      stdout: "21 \"y\"\n",
+      stderr: messages("some folders are still behind, so run repair"),
+    }
+
+    expect run_command("repair a b c").exit_code == 0
+    expect records_of("c") == records_of("a")
+  })
+}
+
+test "repair replaces missing and damaged records, and then has nothing to do" with scenarios {
+  with_group(() => {
+    _ = run_command("propose -c x -c y a b")
+    write_file(files_in("/decided/1")[0], "junk")
+    expect run_command("repair a b c").stdout.ends_with("Copied 2 records to c.\n{has_two}")
+    for folder in ["a", "b"] { expect records_of(folder) == records_of("c") }
+    files = all_files()
+    expect run_command("repair a b c") == printed(has_two)
+    expect all_files() == files
+  })
+}
+
+test "repair settles an offer that has lost its record, even in the middle" with scenarios {
+  with_group(() => {
+    _ = run_command("propose -c x -c y a b")
+    remove_all("/decided/1")
+    expect run_command("repair a c")
+      == printed("Settled 1 \"x\".\nCopied 1 record to a.\nCopied 2 records to c.\n{has_two}")
+  })
+}
+
+test "repair copies what it can without a majority, and settles nothing" with scenarios {
+  with_tool(() => {
+    _ = run_command("init a b c d e")
+    _ = run_command("propose -c x -c y a b c")
+    remove_all("/decided/2")
+    expect run_command("repair a d")
+      == stopped(1, "position 2 needs 3 of its 5 folders, so the list may be longer")
+    expect records_of("d").size == 1 and files_in("/decided/2").is_empty()
+  })
+}
+
+test "repair leaves an emptied folder alone" with scenarios {
+  with_group(() => {
+    _ = run_command("propose -c x a b c")
+    empty("c")
+    expect run_command("repair a b c")
+      == stopped(1, "c {is_emptied}\nnot every folder was repaired")
+    expect records_of("c").is_empty()
+  })
+}

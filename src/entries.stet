@@ -20,12 +20,20 @@ pub type Voters = List<Id>
 // The id tells apart two proposals of the same text, so that each proposer knows its own.
 pub data Command is Json { id: Id, text: Text }
 
-pub type Entry = command(Command)
+// A voter's place among the voters. It stays the same when the folder is rebuilt.
+pub type Number = Int where it >= 1
+
+// From the next position on, `folder` votes in place of the voter that has this number.
+pub data Rebuild is Json { number: Number, folder: Id }
+
+pub type Entry = command(Command) | rebuild(Rebuild)
 
 pub Entry is Json
 
 // A place in the list, and the folders that vote on it.
 pub data Slot is Json { position: Position, voters: Voters }
+
+pub fn Slot.number_of(self, folder: Id) -> Number? { (try @voters.find(folder)) + 1 }
 
 pub fn Slot.quorum_needed(self) -> Text {
   "position {@position} needs {@voters.size / 2 + 1} of its {@voters.size} folders"
@@ -36,13 +44,29 @@ pub data Decision { slot: Slot, entry: Entry }
 pub Decision is Json { is_saved = true }
 
 pub fn Decision.next_slot(self) -> Slot {
-  Slot { position: @slot.position + 1, voters: @slot.voters }
+  claim result.position == @slot.position + 1 and result.voters.size == @slot.voters.size
+
+  // Only a decided rebuild gives a folder a vote, or takes one away.
+  claim every index, voter in result.voters {
+    voter == @slot.voters[index]
+      or (@entry is :rebuild(rebuild) and rebuild.folder == voter and rebuild.number == index + 1)
+  }
+
+  var voters: List<Id> = copy @slot.voters
+  if @entry is :rebuild(rebuild)
+      and rebuild.number <= voters.size
+      and not voters.has(rebuild.folder) {
+    voters[rebuild.number - 1] = rebuild.folder
+  }
+
+  Slot { position: @slot.position + 1, voters }
 }
 
 // A command is quoted as in JSON, so that any text takes one line.
 pub fn Entry.describe(self) -> Text {
   match self {
     :command(command) => json.quote(command.text)
+    :rebuild(rebuild) => "rebuild of folder {rebuild.number}"
   }
 }
 

@@ -3,9 +3,11 @@ import cli
 import io
 import printf
 import system
+import ./entries
 import ./group { Failure, Folder, Group }
 import ./history
 import ./proposer
+import ./rebuild
 import ./repair
 import ./setup
 
@@ -20,9 +22,15 @@ type Action =
   | propose(folders: Folders, Propose)  // add commands to the list
   | log(folders: Folders)               // print the list
   | repair(folders: Folders)            // bring folders up to date, and finish a stopped ballot
+  | rebuild(folders: Folders, Rebuild)  // put a blank folder in a lost one's place
 
 data Propose {
   commands: Commands,  // the command to add; repeat it to add several in order
+}
+
+data Rebuild {
+  into: cli.File,           // the emptied or new folder
+  number: entries.Number?,  // which folder it replaces, if several are absent
 }
 
 type Commands = List<Text> where it.size > 0, "is required"
@@ -31,6 +39,7 @@ type Timeout = Duration where it > 0s, "must be more than 0s"
 
 Options is cli.Cli { timeout as "-t --timeout DURATION", action as "COMMAND" }
 Propose is cli.Cli { commands as "-c --command TEXT" }
+Rebuild is cli.Cli { into as "--into FOLDER", number as "--number N" }
 
 fn folder_of(file: cli.File) -> Folder {
   Folder { path: file.path(), name: printf.replace_control_chars(file.text()) }
@@ -76,6 +85,15 @@ fn repair_all(edit group: Group) {
   )
 }
 
+fn rebuild_folder(files: [cli.File], request: Rebuild, timeout: Duration) {
+  // The target comes last, whether or not the usual list of folders has it too.
+  others = files.filter(file => file.text() != request.into.text())
+  with_group(others + [request.into], timeout, group => {
+    number = rebuild.rebuild(edit group, others.size, request.number)
+    Console.print("{group.name_of(others.size)} is up to date, and votes as folder {number}.")
+  })
+}
+
 fn run(options: Options) {
   match options.action {
     :init(files) => {
@@ -86,6 +104,7 @@ fn run(options: Options) {
       with_group(files, options.timeout, group => propose(edit group, proposal.commands))
     :log(files) => with_group(files, options.timeout, group => print_log(edit group))
     :repair(files) => with_group(files, options.timeout, group => repair_all(edit group))
+    :rebuild(files, request) => rebuild_folder(files, request, options.timeout)
   }
 }
 

@@ -3,15 +3,16 @@ import tasks
 import ./entries { Decision, Entry, Id, Slot, new_id }
 import ./group { Failure, Group, agreed }
 import ./paxos { Ballot, Reply, Round, Slip }
+import ./store { Trouble }
 
 // A folder that has the decision's record gives that, and takes no more ballots.
-type Response = record(Decision) | slips(List<Slip>) | not_a_voter
+type Response = record(Decision) | slips(List<Slip>)
 
 // Writes a slip to each voter and reads the others'. It also returns any decision that's on record.
 fn exchange(edit group: Group, slot: Slot, slip: Slip) -> (Decision?, List<Reply>) {
   answers = group.ask(store => {
     if store.read_record(slot.position) is :held(decision) { return Response.record(decision) }
-    if not slot.voters.has(store.label.id) { return Response.not_a_voter }
+    if not slot.voters.has(store.label.id) { fail Trouble.not_a_voter }
     Response.slips(store.exchange(slot.position, slip))
   })
 
@@ -20,7 +21,6 @@ fn exchange(edit group: Group, slot: Slot, slip: Slip) -> (Decision?, List<Reply
     match take answer.value {
       :record(decision) => records.push(decision)
       :slips(slips) => replies.push(Reply { folder: answer.id, slips })
-      :not_a_voter => {}
     }
   }
 
@@ -70,7 +70,7 @@ fn run_ballot(edit group: Group, slot: Slot, ballot: Ballot, own: Entry?) -> Out
     return :stopped(obstacle, entry)
   }
 
-  :decided(Decision { slot, entry })
+  :decided(Decision { slot: copy slot, entry })
 }
 
 const first_pause = 4ms
@@ -111,13 +111,18 @@ fn lost_majority(slot: Slot, has_offered_own: Bool) -> Failure {
   }
 }
 
+// Returns the slot's decision, which is `own` unless another entry got there first.
+pub fn compete(edit group: Group, slot: Slot, own: Entry) -> Decision {
+  settle(edit group, slot, own) else panic("a proposer with an entry always has one to offer")
+}
+
 // Offers a command at each slot from `start` on, until it's decided. It moves on only once it knows
 // that a slot went to something else, so the command can't be decided twice.
 pub fn append(edit group: Group, start: Slot, text: Str) -> Decision {
   own: Entry = :command(entries.Command { id: new_id(), text })
   var slot = start
   loop {
-    decision = settle(edit group, slot, own) else panic("a proposer with an entry offers one")
+    decision = compete(edit group, slot, own)
     if decision.entry == own { return decision }
     slot = decision.next_slot()
   }

@@ -24,13 +24,21 @@ pub data Label { founders: Voters, id: Id }
 pub Label is Json { is_saved = true }
 
 // Why a folder gave no answer.
-pub type Trouble = missing | unlabeled | foreign | damaged(file: Text) | silent | failed(Text)
+pub type Trouble =
+  | missing
+  | unlabeled
+  | foreign
+  | not_a_voter
+  | damaged(file: Text)
+  | silent
+  | failed(Text)
 
 pub fn Trouble.describe(self) -> Text {
   match self {
     :missing => "is missing"
     :unlabeled => "is empty or has lost its label, so it can't vote until it's rebuilt"
     :foreign => "belongs to another group"
+    :not_a_voter => "can't vote, since it has been replaced or its rebuild isn't finished"
     :damaged(file) => "has a damaged file, {file}"
     :silent => "didn't answer in time"
     :failed(message) => "failed: {message}"

@@ -25,3 +25,7 @@ check 0 '2 "close valve"' propose -c 'close valve' a b c
 mv away c
 check 0 'Copied 1 record to c.
 Every folder is up to date, with 2 entries.' repair a b c
+rm -r b/*
+check 1 '' propose -c 'vent' a b
+check 0 'b is up to date, and votes as folder 2.' rebuild --into b a b c
+check 0 '4 "vent"' propose -c 'vent' a b

@@ -1,0 +1,87 @@
+import server/scenarios { CommandResult, run_command, write_file }
+import ./helpers { all_files, empty, printed, records_of, stopped, with_group, with_tool }
+
+fn votes_as(folder: Str, number: Int) -> CommandResult {
+  printed("{folder} is up to date, and votes as folder {number}.\n")
+}
+
+test "a rebuilt folder has every record, and votes" with scenarios {
+  with_group(() => {
+    _ = run_command("propose -c x a b c")
+    empty("b")
+    expect run_command("rebuild --into b {each("a c", "a b c")}") == votes_as("b", 2)
+    expect records_of("b") == records_of("a")
+    expect run_command("rebuild --into b a c") == votes_as("b", 2)
+    expect run_command("propose -c y b c") == printed("3 \"y\"\n")
+    expect run_command("log a b") == printed("1 \"x\"\n2 rebuild of folder 2\n3 \"y\"\n")
+  })
+}
+
+test "the list outlives all of the first folders" with scenarios {
+  with_group(() => {
+    _ = run_command("propose -c x a b")
+    for index, folder in ["a", "b", "c"] {
+      empty(folder)
+      expect run_command("rebuild --into {folder} a b c") == votes_as(folder, index + 1)
+    }
+
+    expect run_command("propose -c y a c") == printed("5 \"y\"\n")
+    expect run_command("log a b").stdout.starts_with("1 \"x\"\n2 rebuild of folder 1\n")
+  })
+}
+
+test "a replaced folder that turns up again has no vote" with scenarios {
+  with_group(() => {
+    expect run_command("rebuild --into new a b") == votes_as("new", 3)
+    expect run_command("propose -c x b c") == stopped(1, """
+      c can't vote, since it has been replaced or its rebuild isn't finished
+      position 2 needs 2 of its 3 folders; nothing new was decided
+      """)
+  })
+}
+
+test "without a majority, a rebuild writes nothing" with scenarios {
+  with_group(() => {
+    _ = run_command("propose -c x a b c")
+    empty("b")
+    empty("c")
+    files = all_files()
+    expect run_command("rebuild --into c --number 3 a b").exit_code == 1
+    expect all_files() == files
+  })
+}
+
+test "the lost folder has to be clear" with scenarios {
+  with_tool(() => {
+    _ = run_command("init a b c d e")
+    gone = "new is missing"
+    expect run_command("rebuild --into new a b c d e") == stopped(2, "{gone}\nno folder is lost")
+    expect run_command("rebuild --into new a b c")
+      == stopped(2, "{gone}\nseveral folders are absent, so choose one with --number")
+    expect run_command("rebuild --into new --number 3 a b c")
+      == stopped(2, "{gone}\nfolder 3 isn't lost")
+    expect run_command("rebuild --into new --number 6 a b c")
+      == stopped(2, "{gone}\nthere's no folder 6")
+    expect run_command("rebuild --into new --number 5 a b c") == votes_as("new", 5)
+  })
+}
+
+test "a damaged folder has to be emptied first" with scenarios {
+  with_group(() => {
+    write_file("c/label", "junk")
+    expect run_command("rebuild --into c a b")
+      == stopped(2, "c has a damaged file, label\nc has to be emptied first")
+  })
+}
+
+test "whatever interrupts a rebuild, running it again finishes it" with scenarios {
+  set_time_limit(120s)
+  with_group(() => {
+    _ = run_command("propose -c x a b c")
+    empty("c")
+    _ = simulate(() => run_command("rebuild --into c a b"))
+    expect run_command("rebuild --into c a b") == votes_as("c", 3)
+    expect run_command("propose -c y b c") == printed("3 \"y\"\n")
+    expect run_command("log a c") == printed("1 \"x\"\n2 rebuild of folder 3\n3 \"y\"\n")
+  })
+}

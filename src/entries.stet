@@ -35,8 +35,10 @@ pub data Slot is Json { position: Position, voters: Voters }
 
 pub fn Slot.number_of(self, folder: Id) -> Number? { (try @voters.find(folder)) + 1 }
 
+pub fn Slot.quorum(self) -> Int { @voters.size / 2 + 1 }
+
 pub fn Slot.quorum_needed(self) -> Text {
-  "position {@position} needs {@voters.size / 2 + 1} of its {@voters.size} folders"
+  "position {@position} needs {@quorum()} of its {@voters.size} folders"
 }
 
 pub data Decision { slot: Slot, entry: Entry }

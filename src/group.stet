@@ -146,8 +146,12 @@ pub fn agreed(records: [Decision]) -> Decision? {
   first
 }
 
+fn Group.read_records(edit self, position: Position) -> List<Decision> {
+  @ask(store => store.read_record(position)).filter_map(answer => answer.value.decision())
+}
+
 pub fn Group.read_decision(edit self, position: Position) -> Decision? {
-  agreed(@ask(store => store.read_record(position)).filter_map(answer => answer.value.decision()))
+  agreed(@read_records(position))
 }
 
 // Returns the folders that now hold the record.
@@ -155,14 +159,18 @@ pub fn Group.record(edit self, decision: Decision) -> List<Size> {
   @ask(store => store.write_record(decision)).map(answer => answer.site)
 }
 
-// Returns the slot after the last decision that has a readable record.
-pub fn Group.frontier(edit self) -> Slot {
+// Returns the records of the last position that has a readable one.
+pub fn Group.last_records(edit self) -> List<Decision> {
   var positions = @ask(store => store.recorded_positions()).flat_map(answer => answer.value)
   positions.sort()
   positions.dedup()
   for position in reverse positions {
-    if @read_decision(position) is some(decision) { return decision.next_slot() }
+    records = @read_records(position)
+    if not records.is_empty() { return records }
   }
 
-  @first_slot()
+  []
 }
+
+// Returns the slot after the last decision that's on record.
+pub fn Group.frontier(edit self) -> Slot { agreed(@last_records())?.next_slot() else @first_slot() }

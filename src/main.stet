@@ -6,6 +6,7 @@ import system
 import ./entries
 import ./group { Failure, Folder, Group }
 import ./history
+import ./inspector
 import ./proposer
 import ./rebuild
 import ./repair
@@ -21,6 +22,7 @@ type Action =
   | init(folders: Folders)              // make a new group of blank folders
   | propose(folders: Folders, Propose)  // add commands to the list
   | log(folders: Folders)               // print the list
+  | inspect(folders: Folders)           // explain why each position is decided or open
   | repair(folders: Folders)            // bring folders up to date, and finish a stopped ballot
   | rebuild(folders: Folders, Rebuild)  // put a blank folder in a lost one's place
 
@@ -103,6 +105,10 @@ fn run(options: Options) {
     :propose(files, proposal) =>
       with_group(files, options.timeout, group => propose(edit group, proposal.commands))
     :log(files) => with_group(files, options.timeout, group => print_log(edit group))
+    :inspect(files) => {
+      var group = Group.open(files.map(folder_of), options.timeout)
+      inspector.inspect(edit group, line => Console.print(line))
+    }
     :repair(files) => with_group(files, options.timeout, group => repair_all(edit group))
     :rebuild(files, request) => rebuild_folder(files, request, options.timeout)
   }

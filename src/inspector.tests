@@ -1,0 +1,108 @@
+import server/scenarios { read_file, run_command, write_file }
+import ./entries { Command }
+import ./helpers { all_files, empty, files_in, is_emptied, printed, remove_all, with_group }
+import ./seal { seal, unseal }
+
+// Decides "x" in a and b, and returns the name of its ballot.
+fn decide_x() -> Text {
+  _ = run_command("propose -c x a b")
+  name = files_in(".offer")[0].cut_last('/').1 else panic("a ballot file is in a folder")
+  copy name.trim_suffix(".offer")
+}
+
+fn first_lines(count: Int, folders: Str) -> Text {
+  run_command("inspect {folders}").stdout.lines().first_items(count).join("\n")
+}
+
+test "the report covers each position and each folder, and no file changes" with scenarios {
+  with_group(() => {
+    ballot = decide_x()
+    empty("b")
+    files = all_files()
+    expect run_command("inspect a b c") == printed("""
+      Position 1 is decided: "x"
+        Its decision is on record in a.
+        Ballot {ballot} was claimed in a.
+        Ballot {ballot} offered "x" in a.
+      Position 2 is open
+        No ballot has begun in the 2 folders that can vote, which are a majority.
+      Folders
+        a votes as folder 1.
+        b {is_emptied}.
+        c votes as folder 3.
+        Folder 2 is absent.
+
+      """)
+    expect all_files() == files
+  })
+}
+
+test "without records, it reasons from the ballots" with scenarios {
+  with_group(() => {
+    ballot = decide_x()
+    remove_all("/decided/")
+    expect first_lines(2, "a b c") == """
+      Position 1 is decided: "x"
+        It has no record, but a majority (a, b) hold ballot {ballot}'s offer and no higher ballot.
+      """
+    expect first_lines(2, "a c") == """
+      Position 1 is open
+        The highest offer is "x", in ballot {ballot}, but it isn't in 2 of its 3 folders. A proposer that finds it will adopt it.
+      """
+    expect first_lines(2, "a") == """
+      Position 1 is open
+        It needs 2 of its 3 folders, and 1 can vote. The others may hold a decision.
+      """
+    remove_all(".offer")
+    expect first_lines(2, "a c") == """
+      Position 1 is open
+        No ballot has made an offer in the 2 folders that can vote, which are a majority.
+      """
+  })
+}
+
+test "it names damaged files, and goes on past a lost record" with scenarios {
+  with_group(() => {
+    ballot = decide_x()
+    _ = run_command("propose -c y a b")
+    for path in files_in("/decided/1") + files_in(ballot) { write_file(path, "junk") }
+    expect first_lines(6, "a c") == """
+      Position 1 has lost its record
+        Position 2 has a record, so this one was decided, but these files don't prove how.
+        The record in a is damaged.
+        The ballot file "{ballot}.claim" in a is damaged, so a can't vote here.
+        The ballot file "{ballot}.offer" in a is damaged, so a can't vote here.
+      Position 2 is decided: "y"
+      """
+  })
+}
+
+test "a replaced folder is told apart from its successor" with scenarios {
+  with_group(() => {
+    _ = run_command("rebuild --into new a b")
+    expect run_command("inspect c new").stdout.ends_with("""
+      Folders
+        c can't vote, since it has been replaced or its rebuild isn't finished.
+        new votes as folder 3.
+        Folder 1 is absent.
+        Folder 2 is absent.
+
+      """)
+  })
+}
+
+test "forged records are reported, and stop the other commands" with scenarios {
+  with_group(() => {
+    _ = decide_x()
+    path = files_in("/decided/1").sorted()[1]
+    real = unseal<Decision>(read_file(path) else "") else panic("the record is whole")
+    write_file(path, seal(Decision { ..real, entry: :command(Command { id: 0, text: "forged" }) }))
+    expect first_lines(2, "a b") == """
+      Position 1 is contradictory
+        Its records differ: "x" in a; "forged" in b.
+      """
+    for command in ["inspect", "log", "repair", "propose -c y"] {
+      expect run_command("{command} a b").exit_code == 1
+    }
+  })
+}

@@ -2,4 +2,7 @@ stet 55 sha384:26ddffcae810c9e652173bd82c143449b901fbec22662ef3d37be99e9c436ea6b
 
 // All that this program may access. If its code needs more, stet check says what to add.
 limits src/main.stet
-  may edit args
+  // The program opens only the folders on its command line. But under a narrower limit the runtime
+  // makes each rename on the main thread, where one hung folder would stop the whole process.
+  may edit anything
+  only src/store, src/setup may use files

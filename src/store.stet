@@ -115,6 +115,14 @@ pub fn visit<R: Owned>(path: Path, work: fn(Store) -> R fails Trouble | io.Error
 
 fn Store.damage(self, file: Str) -> Trouble { :damaged("{store_name(@label.id)}/{file}") }
 
+// Writes the next contents of `path` to a hidden file, and returns its name. The library's own
+// saves lock their drafts, which a random name makes needless.
+fn write_draft(folder: io.Folder, path: Str, contents: Str) -> Text {
+  draft = ".draft-{entries.new_id()}"
+  folder.stage(path, contents, at: draft)
+  draft
+}
+
 data BallotFile { position: Position, slip: Slip }
 
 BallotFile is Json { is_saved = true }
@@ -126,15 +134,17 @@ fn BallotFile.name(self) -> Text {
 fn Store.write_slip(self, position: Position, slip: Slip) {
   file = BallotFile { position, slip }
   @ballots.make_folders("{position}")
-  @ballots.save_new(file.name(), seal(file)) catch io.Error { reason: :exists, .. } {
+  draft = write_draft(@ballots, file.name(), seal(file))
+  @ballots.rename_new(draft, file.name()) catch io.Error { reason: :exists, .. } {
     // An earlier try timed out, and may not have reached its sync.
+    @ballots.remove(draft)
     @ballots.sync("{position}")
   }
 }
 
 fn Store.ballot_names(self, position: Position) -> List<Text> {
   names = @ballots.list_names("{position}") catch io.Error { reason: :missing, .. } { return [] }
-  names.filter(name => not name.starts_with("."))  // A file is hidden until it's whole.
+  names.filter(name => not name.starts_with("."))  // Hidden files belong to other tools.
 }
 
 // Returns none if the file is damaged.
@@ -181,7 +191,7 @@ pub fn Store.write_record(self, decision: Decision) {
   match @read_record(decision.slot.position) {
     :held(held) if held == decision => @decided.sync()
     :held(_) => fail @damage("decided/{name}")
-    :absent | :damaged => @decided.save(name, seal(decision))
+    :absent | :damaged => @decided.rename(write_draft(@decided, name, seal(decision)), name)
   }
 }
 

@@ -1,0 +1,71 @@
+// Compares any series of commands and losses with a model that's written from the spec: a list that
+// grows only when two of the three folders are both present and intact.
+import server/scenarios { power_loss, run_command }
+import ./helpers { empty, with_group }
+
+type Unit = a | b | c
+
+type Step = propose(away: Unit?) | repair(away: Unit?) | lose(Unit) | rebuild(Unit) | cut_power
+
+type Model { list: List<Text> = [], emptied: Set<Unit> = Set() }
+
+fn present(away: Unit?) -> List<Unit> { Unit.all.filter(unit => away != unit) }
+fn names(away: Unit?) -> Text { present(away).map(unit => unit.name).join(" ") }
+
+fn Model.has_majority(self, away: Unit?) -> Bool {
+  present(away).count(unit => not @emptied.has(unit)) >= 2
+}
+
+// Returns the entry's line.
+fn Model.add(edit self, entry: Str) -> Text {
+  line = "{@list.size + 1} {entry}\n"
+  @list.push(line)
+  line
+}
+
+fn Model.run(edit self, step: Step) {
+  match step {
+    :propose(away) => {
+      text = "command{@list.size}"
+      result = run_command("propose -c {text} {names(away)}")
+      expected = if @has_majority(away) { (0, @add("\"{text}\"")) } else { (1, "") }
+      expect (result.exit_code, result.stdout) == expected
+    }
+    :repair(away) => {
+      is_whole = present(away).all(unit => not @emptied.has(unit))
+      expect run_command("repair {names(away)}").exit_code == if is_whole { 0 } else { 1 }
+    }
+    :lose(unit) => {
+      empty(unit.name)
+      @emptied.add(unit)
+    }
+    :rebuild(unit) => {
+      result = run_command("rebuild --into {unit.name} a b c")
+      expect result.exit_code == if @has_majority(none) { 0 } else { 1 }
+      if @has_majority(none) and @emptied.swap_remove(unit) {
+        _ = @add("rebuild of folder {Int(unit) + 1}")
+      }
+    }
+    :cut_power => power_loss()
+  }
+}
+
+type Steps = List<Step> where it.size <= 12
+
+test "every majority shows the model's list" (steps: Steps) with scenarios {
+  set_time_limit(120s)
+  with_group(() => {
+    var model = Model {}
+    for step in steps {
+      model.run(step)
+      for away in Unit.all {
+        log = run_command("log {names(away)}")
+        if model.has_majority(away) {
+          expect (log.exit_code, log.stdout) == (0, model.list.join(""))
+        } else {
+          expect log.exit_code == 1 and model.list.join("").starts_with(log.stdout)
+        }
+      }
+    }
+  })
+}

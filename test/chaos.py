@@ -1,0 +1,113 @@
+#!/usr/bin/env python3
+"""Runs real proposers on five folders, while it freezes and kills them and takes folders away.
+
+Then it checks what each of them was told against the final list. It runs in an empty folder.
+"""
+import json
+import os
+import random
+import shutil
+import signal
+import subprocess
+import time
+
+PROGRAM = os.environ["PROGRAM"]
+FOLDERS = ["a", "b", "c", "d", "e"]
+PROPOSERS = 5
+DISASTERS = 30
+
+
+def run(*arguments):
+    done = subprocess.run([PROGRAM, *arguments], capture_output=True, text=True, timeout=60)
+    assert done.returncode == 0, (arguments, done.returncode, done.stderr)
+    return done.stdout
+
+
+class Proposer:
+    """One process, with commands of its own."""
+
+    def __init__(self, number):
+        self.commands = [f"p{number}-{i}" for i in range(8)]
+        self.was_killed = False
+        options = [f"--command={command}" for command in self.commands]
+        self.process = subprocess.Popen(
+            [PROGRAM, "--timeout=20s", "propose", *options, *FOLDERS],
+            stdout=subprocess.PIPE, stderr=subprocess.PIPE, text=True)
+
+    def kill(self):
+        self.was_killed = True
+        self.process.kill()
+
+    def finish(self):
+        self.process.send_signal(signal.SIGCONT)
+        self.stdout, self.stderr = self.process.communicate(timeout=60)
+
+    def check(self, lines):
+        reported = self.stdout.splitlines()
+        own = [line for line in lines if line.split(" ", 1)[1].strip('"') in self.commands]
+        texts = [json.loads(line.split(" ", 1)[1]) for line in own]
+        assert texts == self.commands[:len(texts)], ("repeated or out of order", own)
+        assert own[:len(reported)] == reported, ("told otherwise", reported, own)
+
+        # A process can miss its majority if it reaches each folder just as that one is away.
+        code = self.process.returncode
+        if code == 0:
+            assert len(reported) == len(self.commands), reported
+        elif code == 1:
+            assert own == reported and "nothing new was decided" in self.stderr, self.stderr
+        else:
+            assert code == 3 or (self.was_killed and code == -signal.SIGKILL), (code, self.stderr)
+
+
+def strike(running):
+    victim, folder = random.choice(running), random.choice(FOLDERS)
+    disaster = random.choice(["freeze", "kill", "unplug", "empty"])
+    if disaster == "freeze":
+        victim.process.send_signal(signal.SIGSTOP)
+        run("propose", "--command=while-frozen", *FOLDERS)
+        victim.process.send_signal(signal.SIGCONT)
+    elif disaster == "kill":
+        victim.kill()
+    elif disaster == "unplug":
+        os.rename(folder, "away")
+        run("propose", "--command=while-away", *FOLDERS)
+        os.rename("away", folder)
+    else:
+        victim.process.send_signal(signal.SIGSTOP)
+        os.remove(f"{folder}/label")
+        for name in os.listdir(folder):
+            shutil.rmtree(f"{folder}/{name}", ignore_errors=True)  # A late write may get in its way.
+        run("--timeout=20s", "rebuild", "--into", folder, *FOLDERS)
+        victim.process.send_signal(signal.SIGCONT)
+
+
+def main():
+    run("init", *FOLDERS)
+    proposers = []
+    try:
+        for _ in range(DISASTERS):
+            running = [proposer for proposer in proposers if proposer.process.poll() is None]
+            while len(running) < PROPOSERS:
+                proposers.append(Proposer(len(proposers)))
+                running.append(proposers[-1])
+            time.sleep(random.uniform(0, 0.05))
+            strike(running)
+        for proposer in proposers:
+            proposer.finish()
+    finally:
+        for proposer in proposers:
+            proposer.process.kill()
+
+    run("propose", "--command=end", *FOLDERS)
+    run("repair", *FOLDERS)
+    log = run("log", *FOLDERS)
+    assert run("log", "a", "b", "c") == log == run("log", "c", "d", "e")
+    lines = log.splitlines()
+    assert [int(line.split()[0]) for line in lines] == list(range(1, len(lines) + 1))
+    assert run("inspect", *FOLDERS).count(" is decided: ") == len(lines)
+    for proposer in proposers:
+        proposer.check(lines)
+    print(len(lines), "entries; exit codes:", [proposer.process.returncode for proposer in proposers])
+
+
+main()

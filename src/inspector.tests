@@ -69,8 +69,8 @@ test "it names damaged files, and goes on past a lost record" with scenarios {
     expect first_lines(6, "a c") == """
       Position 1 has lost its record
         Position 2 has a record, so this one was decided, but these files don't prove how.
+        Ballot {ballot} was claimed in a.
         The record in a is damaged.
-        The ballot file "{ballot}.claim" in a is damaged, so a can't vote here.
         The ballot file "{ballot}.offer" in a is damaged, so a can't vote here.
       Position 2 is decided: "y"
       """

@@ -7,7 +7,7 @@ import ./entries
 import ./group { Failure, Folder, Group }
 import ./history
 import ./inspector
-import ./proposer
+import ./proposer { Proposer }
 import ./rebuild
 import ./repair
 import ./setup
@@ -59,7 +59,7 @@ fn with_group(files: [cli.File], timeout: Duration, work: fn(edit Group) fails F
 
 fn propose(edit group: Group, commands: [Text]) {
   if not repair.catch_up(edit group) { warn("some folders are still behind, so run repair") }
-  var slot = group.frontier()
+  var slot = group.frontier(), proposer = Proposer()
   for text in commands {
     decision = proposer.append(edit group, slot, text)
     Console.print(decision.line())

@@ -18,8 +18,13 @@ pub fn Ballot.is_above(self, other: Ballot) -> Bool {
 
 pub fn Ballot.name(self) -> Text { "{@round}-{@proposer}" }
 
+pub fn Ballot.from_name(name: Str) -> Ballot? {
+  (round, some(proposer)) = name.cut('-') else return none
+  Ballot { round: try Round.of(try round.to_int()), proposer: try Id.of(try proposer.to_int()) }
+}
+
 // What one ballot file says. A claim has no offer.
-pub data Slip is Json { ballot: Ballot, offer: Entry? = none }
+pub data Slip { ballot: Ballot, offer: Entry? = none }
 
 // The slips that were read from one folder.
 pub data Reply { folder: Id, slips: List<Slip> }

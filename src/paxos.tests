@@ -45,3 +45,5 @@ test "a proposer offers its own entry only where nothing was offered" {
   expect entry_to_offer(replies, command("own")) == command("own")
   expect entry_to_offer(replies, none) is none
 }
+
+test "a ballot's name reads back" (named: Ballot) { expect Ballot.from_name(named.name()) == named }

@@ -73,20 +73,27 @@ fn run_ballot(edit group: Group, slot: Slot, ballot: Ballot, own: Entry?) -> Out
   :decided(Decision { slot: copy slot, entry })
 }
 
-const first_pause = 4ms
+const shortest_pause = 4ms
+
+// `pause` is the longest wait after being outbid. It doubles with each loss and halves with each
+// win, and it carries over to the next position, where the same rivals are likely to meet again.
+pub type Proposer { pause: Duration = shortest_pause }
+
+pub fn Proposer.new() -> Proposer { Proposer {} }
 
 // Runs ballots until the slot is decided, and records the decision. With no entry of its own, it
 // returns none if nothing was offered there.
-pub fn settle(edit group: Group, slot: Slot, own: Entry?) -> Decision? {
+pub fn Proposer.settle(edit self, edit group: Group, slot: Slot, own: Entry?) -> Decision? {
   claim if succeeds and own is not none { result is not none }
 
   // A new id keeps these ballots apart from all others, even those of this process.
   proposer = new_id()
-  var round: Round = 1, pause = first_pause, has_offered_own = false
+  var round: Round = 1, has_offered_own = false
   loop {
     match run_ballot(edit group, slot, Ballot { round, proposer }, own) {
       :decided(decision) => {
         _ = group.record(decision)  // The ballots hold the decision, even if this fails.
+        if decision.entry == own { @pause = max(@pause / 2, shortest_pause) }
         return decision
       }
       :vacant => return none
@@ -98,8 +105,8 @@ pub fn settle(edit group: Group, slot: Slot, own: Entry?) -> Decision? {
     }
 
     // A random pause lets one of the rivals finish. It never depends on what they do.
-    _ = tasks.sleep(pause * Random.below(1000) / 1000)
-    pause = min(pause * 2, group.timeout * 2)
+    _ = tasks.sleep(@pause * Random.below(1000) / 1000)
+    @pause = min(@pause * 2, group.timeout * 2)
   }
 }
 
@@ -112,17 +119,17 @@ fn lost_majority(slot: Slot, has_offered_own: Bool) -> Failure {
 }
 
 // Returns the slot's decision, which is `own` unless another entry got there first.
-pub fn compete(edit group: Group, slot: Slot, own: Entry) -> Decision {
-  settle(edit group, slot, own) else panic("a proposer with an entry always has one to offer")
+pub fn Proposer.compete(edit self, edit group: Group, slot: Slot, own: Entry) -> Decision {
+  @settle(edit group, slot, own) else panic("a proposer with an entry always has one to offer")
 }
 
 // Offers a command at each slot from `start` on, until it's decided. It moves on only once it knows
 // that a slot went to something else, so the command can't be decided twice.
-pub fn append(edit group: Group, start: Slot, text: Str) -> Decision {
+pub fn Proposer.append(edit self, edit group: Group, start: Slot, text: Str) -> Decision {
   own: Entry = :command(entries.Command { id: new_id(), text })
   var slot = start
   loop {
-    decision = compete(edit group, slot, own)
+    decision = @compete(edit group, slot, own)
     if decision.entry == own { return decision }
     slot = decision.next_slot()
   }

@@ -6,7 +6,7 @@
 // again, only on those up to it. Each position thus keeps one fixed set of voters.
 import ./entries { Entry, Id, Number, Rebuild, Slot, new_id }
 import ./group { Failure, Group }
-import ./proposer
+import ./proposer { Proposer }
 import ./repair
 import ./store { Label }
 
@@ -73,6 +73,7 @@ pub fn rebuild(edit group: Group, target: Size, asked: Number?) -> Number {
   }
 
   own: Entry = :rebuild(Rebuild { number, folder: id })
+  var proposer = Proposer()
   loop {
     check_is_current(group, target)
     if slot.number_of(id) is some(taken) { return taken }

@@ -2,7 +2,7 @@
 import ./entries { Position, Slot }
 import ./group { Group }
 import ./history { Reader, decision_in }
-import ./proposer
+import ./proposer { Proposer }
 
 // Copies the records that some folder lacks, newest first, going only by their names. So that a
 // long absence can't hold up a proposal, it returns false once it has taken a whole timeout.
@@ -34,7 +34,7 @@ pub data Repaired { next: Slot, copied: List<Int>, settled: List<entries.Decisio
 // ends.
 pub fn repair(edit group: Group) -> Repaired {
   frontier = group.frontier()
-  var reader = Reader()
+  var reader = Reader(), proposer = Proposer()
   var done = Repaired { next: group.first_slot(), copied: group.sites.map(_ => 0), settled: [] }
   loop {
     slot = done.next

@@ -14,8 +14,8 @@ import cores
 import io
 import json { Json }
 import tasks
-import ./entries { Decision, Id, Position, Voters }
-import ./paxos { Slip }
+import ./entries { Decision, Entry, Id, Position, Voters }
+import ./paxos { Ballot, Slip }
 import ./seal { seal, unseal }
 
 // A group is known by its founders, which are the folders that vote on position 1.
@@ -123,23 +123,29 @@ fn write_draft(folder: io.Folder, path: Str, contents: Str) -> Text {
   draft
 }
 
-data BallotFile { position: Position, slip: Slip }
+data OfferFile { position: Position, ballot: Ballot, entry: Entry }
 
-BallotFile is Json { is_saved = true }
+OfferFile is Json { is_saved = true }
 
-fn BallotFile.name(self) -> Text {
-  "{@position}/{@slip.ballot.name()}.{if @slip.offer is none { "claim" } else { "offer" }}"
-}
-
+// A claim is an empty file, so that one listing shows them all however many rivals there are.
 fn Store.write_slip(self, position: Position, slip: Slip) {
-  file = BallotFile { position, slip }
   @ballots.make_folders("{position}")
-  draft = write_draft(@ballots, file.name(), seal(file))
-  @ballots.rename_new(draft, file.name()) catch io.Error { reason: :exists, .. } {
-    // An earlier try timed out, and may not have reached its sync.
-    @ballots.remove(draft)
-    @ballots.sync("{position}")
+  stem = "{position}/{slip.ballot.name()}"
+
+  // The file can only exist if an earlier try of this very call timed out.
+  if slip.offer is some(entry) {
+    path = "{stem}.offer"
+    draft = write_draft(@ballots, path, seal(OfferFile { position, ballot: slip.ballot, entry }))
+    @ballots.rename_new(draft, path) catch io.Error { reason: :exists, .. } {
+      @ballots.remove(draft)
+    }
+  } else {
+    path = "{stem}.claim"
+    _ = @ballots.create_new(path, replacing: none) catch io.Error { reason: :exists, .. } {}
+    @ballots.sync(path)
   }
+
+  @ballots.sync("{position}")
 }
 
 fn Store.ballot_names(self, position: Position) -> List<Text> {
@@ -149,9 +155,14 @@ fn Store.ballot_names(self, position: Position) -> List<Text> {
 
 // Returns none if the file is damaged.
 fn Store.read_slip(self, position: Position, name: Str) -> Slip? {
-  path = "{position}/{name}"
-  file = try unseal<BallotFile>(@ballots.read(path))
-  if file.name() == path { file.slip } else { none }
+  (stem, kind) = name.cut('.')
+  ballot = try Ballot.from_name(stem)
+  if kind == "claim" { return Slip { ballot } }
+  if kind != "offer" { return none }
+
+  file = try unseal<OfferFile>(@ballots.read("{position}/{name}"))
+  if file.position != position or file.ballot != ballot { return none }
+  Slip { ballot, offer: file.entry }
 }
 
 // One phase of a ballot: makes the slip durable, and only then reads every slip for the position.

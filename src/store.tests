@@ -1,6 +1,5 @@
 import system { FakeDisk }
 import ./entries { Command, Slot }
-import ./paxos { Ballot }
 
 with Fs, Disk, FileInfo, FileControl = FakeDisk.new()
 
@@ -31,12 +30,18 @@ test "an exchange shows every slip for its own position, and survives a power lo
   expect exchange(1, claim_by(9)) == [claim_by(8), claim_by(9)]
 }
 
+test "an offer reads back, and may be written twice" {
+  create("a", label)
+  offer = Slip { ..claim_by(8), offer: decision(1, "x").entry }
+  for _ in 0..2 { expect exchange(1, offer) == [offer] }
+}
+
 test "a damaged or misplaced ballot file stops the folder from voting on that position" {
   create("a", label)
-  _ = exchange(1, claim_by(8))
-  misplaced = seal(BallotFile { position: 2, slip: claim_by(8) })
-  Fs.files["a/store-5/ballots/1/1-8.claim"] = copy each("", "junk", misplaced).bytes
-  expect exchange(1, claim_by(9)) fails Trouble.damaged("store-5/ballots/1/1-8.claim")
+  name = each("1-8.offer", "0-8.claim", "1-8.claim~", "junk")
+  misplaced = OfferFile { position: 2, ballot: claim_by(8).ballot, entry: decision(2, "x").entry }
+  Fs.files["a/store-5/ballots/1/{name}"] = copy each("", "junk", seal(misplaced)).bytes
+  expect exchange(1, claim_by(9)) fails Trouble.damaged("store-5/ballots/1/{name}")
   expect exchange(2, claim_by(9)) == [claim_by(9)]
 }
 

@@ -18,7 +18,8 @@ DISASTERS = 30
 
 
 def run(*arguments):
-    done = subprocess.run([PROGRAM, *arguments], capture_output=True, text=True, timeout=60)
+    done = subprocess.run(
+        [PROGRAM, "--timeout=20s", *arguments], capture_output=True, text=True, timeout=60)
     assert done.returncode == 0, (arguments, done.returncode, done.stderr)
     return done.stdout
 
@@ -77,7 +78,7 @@ def strike(running):
         os.remove(f"{folder}/label")
         for name in os.listdir(folder):
             shutil.rmtree(f"{folder}/{name}", ignore_errors=True)  # A late write may get in its way.
-        run("--timeout=20s", "rebuild", "--into", folder, *FOLDERS)
+        run("rebuild", "--into", folder, *FOLDERS)
         victim.process.send_signal(signal.SIGCONT)
 
 

@@ -8,7 +8,7 @@ check() {
   expected_output=$2
   shift 2
   code=0
-  output=$("$PROGRAM" "$@" 2> err) || code=$?
+  output=$("$PROGRAM" --timeout 1m "$@" 2> err) || code=$?
   if [ "$code" != "$expected_code" ] || [ "$output" != "$expected_output" ]; then
     echo "$*: got exit code $code and this output: $output $(cat err)"
     exit 1

@@ -1,4 +1,5 @@
 // Reading the list back from the folders, without changing them.
+import io
 import ./entries { Decision, Position, Slot }
 import ./group { Answer, Failure, Group, agreed }
 import ./paxos { Reply }
@@ -64,6 +65,9 @@ fn lost_record(position: Position) -> Failure {
 
 // Passes each decision to `handle`, in order. Returns the position after them if it has an offer.
 pub fn each_decision(edit group: Group, handle: fn(Decision)) -> Position? {
+  // It only reads. A sync makes sure that what it saw will last.
+  claim never uses files except [files.read, io.Folder.open_to_edit, io.Folder.sync, handle]
+
   frontier = group.frontier()
   var slot = group.first_slot(), reader = Reader()
   loop {

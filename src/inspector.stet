@@ -1,4 +1,5 @@
 // Explains from the surviving files why each position is decided or still open. It only reads.
+import io
 import json
 import ./entries { Decision, Position, Slot }
 import ./group { Answer, Failure, Group }
@@ -146,6 +147,9 @@ fn describe_folders(group: Group, slot: Slot?, print: fn(Str)) {
 // Prints a report, which ends with the first open position and then the folders. It fails at the
 // end if the files contradict each other, or have no label.
 pub fn inspect(edit group: Group, print: fn(Str)) {
+  // It only reads. A sync makes sure that what it saw will last.
+  claim never uses files except [files.read, io.Folder.open_to_edit, io.Folder.sync, print]
+
   var slot: Slot? = group.first_slot() catch e {
     describe_folders(group, none, print)
     fail e

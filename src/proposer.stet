@@ -99,7 +99,7 @@ pub fn Proposer.settle(edit self, edit group: Group, slot: Slot, own: Entry?) ->
       :vacant => return none
       :stopped(obstacle, offered) => {
         if offered is not none and offered == own { has_offered_own = true }
-        :outbid(rival) = obstacle else fail lost_majority(slot, has_offered_own)
+        :outbid(rival) = obstacle else fail lost_majority(slot, own, has_offered_own)
         round = rival.round + 1
       }
     }
@@ -110,12 +110,14 @@ pub fn Proposer.settle(edit self, edit group: Group, slot: Slot, own: Entry?) ->
   }
 }
 
-fn lost_majority(slot: Slot, has_offered_own: Bool) -> Failure {
-  if has_offered_own {
-    :in_doubt("{slot.quorum_needed()}; the proposal was offered there, and may yet be decided")
-  } else {
-    :unavailable("{slot.quorum_needed()}; nothing new was decided")
+fn lost_majority(slot: Slot, own: Entry?, has_offered_own: Bool) -> Failure {
+  problem = slot.quorum_needed()
+  if own is none { return :unavailable(problem) }
+  if not has_offered_own {
+    return :unavailable("{problem}; the proposal won't be decided")
   }
+
+  :in_doubt("{problem}; the proposal was offered there, and may yet be decided")
 }
 
 // Returns the slot's decision, which is `own` unless another entry got there first.

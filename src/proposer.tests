@@ -1,7 +1,7 @@
 import server/scenarios { CommandResult, read_file, run_command, set_disk_fault, write_file }
 import ./helpers { empty, files_in, is_emptied, messages, printed, remove_all, stopped, with_group }
 
-const no_majority = "position 1 needs 2 of its 3 folders; nothing new was decided"
+const no_majority = "position 1 needs 2 of its 3 folders; the proposal won't be decided"
 
 test "commands are numbered in order, even equal ones" with scenarios {
   with_group(() => {

@@ -35,7 +35,7 @@ test "a replaced folder that turns up again has no vote" with scenarios {
     expect run_command("rebuild --into new a b") == votes_as("new", 3)
     expect run_command("propose -c x b c") == stopped(1, """
       c can't vote, since it has been replaced or its rebuild isn't finished
-      position 2 needs 2 of its 3 folders; nothing new was decided
+      position 2 needs 2 of its 3 folders; the proposal won't be decided
       """)
   })
 }

@@ -55,7 +55,7 @@ class Proposer:
         if code == 0:
             assert len(reported) == len(self.commands), reported
         elif code == 1:
-            assert own == reported and "nothing new was decided" in self.stderr, self.stderr
+            assert own == reported and "the proposal won't be decided" in self.stderr, self.stderr
         else:
             assert code == 3 or (self.was_killed and code == -signal.SIGKILL), (code, self.stderr)
 

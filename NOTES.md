@@ -6,12 +6,41 @@
   old copy, looks like a folder that was merely away, and would vote as if it had never seen them.
   We assume that this doesn't happen. To empty a folder that's in use, remove `label` first, as
   `rm -r FOLDER/*` does. Empty a restored folder and rebuild it.
+- **May a rebuild take a number in the list?** We assume so. It's what keeps a rebuild safe beside
+  frozen proposers and an old disk that turns up again. Commands are quoted, and rebuilds aren't.
+- **What if a majority of the folders are emptied?** We assume that the group is finished. The
+  survivors can be read, but nothing can be decided or rebuilt. So a group of one or two folders
+  survives no loss.
 
 ## Rules that must always hold
 1. No two processes ever decide different commands for one position.
 2. A proposer adopts the highest-ballot value that it finds before offering its own.
 3. Without a majority of folders, nothing new is decided.
 4. An emptied folder can't vote until it's rebuilt.
-5. A frozen process never holds up the others, and nor does a minority of lost or hung folders.
+5. A frozen process never holds up the others, and nor does a minority of lost or hung folders,
+   beyond a timeout.
 6. A command that was reported as decided is in the list exactly once, and stays at its position.
 7. The inspector never calls an entry decided if it could still change, and it changes no file.
+
+## Other rules
+- A command is any text. Proposing the same text twice makes two entries. Repeated `-c` options are
+  decided in order, and rivals' commands may come between them.
+- A proposer that's outbid pauses at random and tries again for as long as it has a majority.
+- A folder that times out is left out for the rest of the run. It gets one more try if too few others
+  answer.
+- `propose` spends up to one timeout on copying records to returning folders, and leaves the rest for
+  later runs. Only `repair` and `rebuild` look for damaged records. Ballot files aren't copied.
+- `repair` also finishes a ballot that stopped after its offer. It exits with 1 if any folder that it
+  was given has failed.
+- Without a majority, `log` prints what it can and exits with 1, while `inspect` exits with 0. That
+  fails only if no folder has a label, or if records contradict each other.
+- A damaged ballot file costs its folder the vote on that position alone. A folder with a damaged
+  label has to be emptied and rebuilt.
+- Folders of different groups, or one folder under two names or as two copies, are refused.
+- `init` creates missing folders, and refuses any that has a label. If it's interrupted, rebuild the
+  folders that it missed, or empty them all and start again.
+- Folders are numbered in the order that `init` was given them. `rebuild` replaces the one that's
+  absent, which means that it isn't named or doesn't answer, so name all that are still in use. If
+  several are absent it needs `--number`. It's safe to run again.
+- Nothing is ever cleaned up, and a killed process may leave a hidden draft, which is ignored. Other
+  files in a folder's top are left alone.

@@ -90,7 +90,6 @@ proof fn later_offers_repeat(
 
   if later.ballot == decided.attempt.ballot { return }
   reads_decided_offer(voters, decided, later)
-  prove paxos.has_offer_from(later.found, later.entry, decided.attempt.ballot)
   prove every earlier in attempts {
     if later.ballot.is_above(earlier.ballot)
         and not decided.attempt.ballot.is_above(earlier.ballot) {

@@ -14,6 +14,8 @@ pub type Doubt =
 
 // Returns the replies that hold this slip and no higher ballot.
 pub fn witnesses(replies: [Reply], slip: Slip) -> List<Reply> {
+  claim every witness in result { replies.has(witness) and witness.slips.has(slip) }
+
   replies.filter(reply => {
     reply.slips.has(slip) and reply.slips.all(other => not other.ballot.is_above(slip.ballot))
   })

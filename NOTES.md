@@ -36,6 +36,8 @@
   fails only if no folder has a label, or if records contradict each other.
 - A damaged ballot file costs its folder the vote on that position alone. A folder with a damaged
   label has to be emptied and rebuilt.
+- Every command syncs what it builds on, so a folder that can't be synced counts as failed, even for
+  `log` and `inspect`.
 - Folders of different groups, or one folder under two names or as two copies, are refused.
 - `init` creates missing folders, and refuses any that has a label. If it's interrupted, rebuild the
   folders that it missed, or empty them all and start again.

@@ -46,7 +46,11 @@ pub type Group {
 // Reads the labels, and refuses folders of different groups, or two with the same id.
 pub fn Group.open(folders: [Folder], timeout: Duration) -> Group {
   var group = Group { sites: folders.map(folder => Site { folder }), timeout }
-  labels = group.ask(store => store.label)
+  labels = group.ask(store => {
+    store.sync()  // This run will build on what it finds, so that has to survive a power loss.
+    store.label
+  })
+
   for index, answer in labels {
     for earlier in labels[..index] {
       both = "{group.name_of(earlier.site)} and {group.name_of(answer.site)}"

@@ -18,7 +18,11 @@ pub fn Reader.copies(edit self, edit group: Group, position: Position) -> List<A
   if not (@start <= position < @end) {
     @start = position
     @end = position + batch_size
-    @batch = group.ask(store => List.filled_by(batch_size, i => store.read_record(position + i)))
+    @batch = group.ask(store => {
+      records = List.filled_by(batch_size, i => store.read_record(position + i))
+      store.sync()
+      records
+    })
   }
 
   @batch.map(answer => {

@@ -1,4 +1,4 @@
-import server/scenarios { CommandResult, run_command, write_file }
+import server/scenarios { CommandResult, power_loss, run_command, write_file }
 import ./helpers { all_files, empty, printed, records_of, stopped, with_group, with_tool }
 
 fn votes_as(folder: Str, number: Int) -> CommandResult {
@@ -81,6 +81,7 @@ test "whatever interrupts a rebuild, running it again finishes it" with scenario
     empty("c")
     _ = simulate(() => run_command("rebuild --into c a b"))
     expect run_command("rebuild --into c a b") == votes_as("c", 3)
+    power_loss()  // What the second run found of the first one's work has to last too.
     expect run_command("propose -c y b c") == printed("3 \"y\"\n")
     expect run_command("log a c") == printed("1 \"x\"\n2 rebuild of folder 3\n3 \"y\"\n")
   })

@@ -91,7 +91,12 @@ pub fn create(path: Path, label: Label) {
 }
 
 // A labeled folder, for the length of one visit.
-pub program_only type Store { pub readonly label: Label, ballots: io.Folder, decided: io.Folder }
+pub program_only type Store {
+  pub readonly label: Label,
+  top: io.Folder,
+  ballots: io.Folder,
+  decided: io.Folder,
+}
 
 fn open_part(folder: io.Folder, label: Label, part: Str) -> io.Folder {
   name = "{store_name(label.id)}/{part}"
@@ -102,15 +107,21 @@ fn open_part(folder: io.Folder, label: Label, part: Str) -> io.Folder {
 pub fn visit<R: Owned>(path: Path, work: fn(Store) -> R fails Trouble | io.Error) -> (Label, R) {
   folder = open(path)
   label = read_label(folder)
-  value = work(Store {
-    label,
-    ballots: open_part(folder, label, "ballots"),
-    decided: open_part(folder, label, "decided"),
-  })
+  ballots = open_part(folder, label, "ballots")
+  decided = open_part(folder, label, "decided")
+  store = Store { label, top: folder, ballots, decided }
+  value = work(store)
 
   // If the folder was emptied meanwhile, the work may have missed files that used to be there.
-  if read_label(folder) != label { fail Trouble.unlabeled }
+  if read_label(store.top) != label { fail Trouble.unlabeled }
   (label, value)
+}
+
+// Makes the label and the records durable. One that can be read may not be, if its writer was
+// killed.
+pub fn Store.sync(self) {
+  @top.sync()
+  @decided.sync()
 }
 
 fn Store.damage(self, file: Str) -> Trouble { :damaged("{store_name(@label.id)}/{file}") }

@@ -39,6 +39,8 @@
 - Every command syncs what it builds on, so a folder that can't be synced counts as failed, even for
   `log` and `inspect`.
 - Folders of different groups, or one folder under two names or as two copies, are refused.
+  Another group's folder that turns up during a run is left out. A run that finds no label at its
+  start uses no folder that turns up later.
 - `init` creates missing folders, and refuses any that has a label. If it's interrupted, rebuild the
   folders that it missed, or empty them all and start again.
 - Folders are numbered in the order that `init` was given them. `rebuild` replaces the one that's

@@ -40,13 +40,13 @@ type Visit<R> = answered(Label, R) | troubled(Trouble) | skipped
 pub type Group {
   pub readonly sites: List<Site>,
   pub readonly timeout: Duration,
-  founders: Voters? = none,  // This is none until some folder has shown its label.
+  founders: Voters? = none,  // This stays none if `open` found no label.
 }
 
 // Reads the labels, and refuses folders of different groups, or two with the same id.
 pub fn Group.open(folders: [Folder], timeout: Duration) -> Group {
   var group = Group { sites: folders.map(folder => Site { folder }), timeout }
-  labels = group.ask(store => {
+  labels = group.ask_all(store => {
     store.sync()  // This run will build on what it finds, so that has to survive a power loss.
     store.label
   })
@@ -75,10 +75,19 @@ pub fn Group.first_slot(self) -> Slot {
   Slot { position: 1, voters }
 }
 
-// Visits the folders side by side, and returns the answers in the folders' order. One that has
-// timed out is left alone, so that it delays a run only once. But if too few answer it gets a
-// second chance, since it may have been this process that was frozen.
+// Visits the group's folders side by side, and returns the answers in the folders' order.
 pub fn Group.ask<R: Owned>(
+  edit self,
+  work: concurrent fn(Store) -> R fails Trouble | io.Error,
+) -> List<Answer<R>> {
+  // If no folder showed a label at the start, those that turn up later may be of several groups.
+  if @founders is none { return [] }
+  @ask_all(work)
+}
+
+// A folder that has timed out is left alone, so that it delays a run only once. But if too few
+// answer it gets a second chance, since it may have been this process that was frozen.
+fn Group.ask_all<R: Owned>(
   edit self,
   work: concurrent fn(Store) -> R fails Trouble | io.Error,
 ) -> List<Answer<R>> {
@@ -160,6 +169,9 @@ pub fn Group.read_decision(edit self, position: Position) -> Decision? {
 
 // Returns the folders that now hold the record.
 pub fn Group.record(edit self, decision: Decision) -> List<Size> {
+  // No record is ever copied into another group's folder.
+  claim before Store.write_record(store, _) { store.label.founders == old @founders }
+
   @ask(store => store.write_record(decision)).map(answer => answer.site)
 }
 

@@ -1,4 +1,6 @@
 // Helpers for the tests that run the real program on a simulated machine.
+import io
+import sim
 import server/scenarios { CommandResult, main_host, read_file, remove_file, run_command }
 import ./main
 
@@ -46,4 +48,16 @@ pub fn records_of(folder: Str) -> List<Text?> {
     .filter(path => path.starts_with("{folder}/"))
     .sorted()
     .map(path => read_file(path))
+}
+
+pub fn move(from: Path, to: Path) { main_host().run_function(() => io.rename(from, to)) }
+
+// This is more file operations than any command here makes.
+pub const last_step = 400
+
+// Freezes a command before one of its file operations, and runs `meanwhile` if it got that far.
+pub fn freeze<T>(command: Str, step: Int, meanwhile: concurrent fn() -> T) -> (CommandResult, T?) {
+  results = sim.pause_at_file_operation(step, 1h, () => run_command(command), _ => meanwhile())
+  if step == last_step { expect results.1 is none }
+  results
 }

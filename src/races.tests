@@ -1,8 +1,7 @@
 // Several processes at once, while they freeze or die and the disk fails.
-import sim
 import tasks
 import server/scenarios { CommandResult, run_command }
-import ./helpers { empty, with_group }
+import ./helpers { empty, freeze, last_step, with_group }
 
 // Checks a proposal's result against the final list.
 fn check_proposal(list: Str, text: Str, result: CommandResult) {
@@ -19,16 +18,6 @@ fn final_list(folders: Str = "a b c") -> Text {
   list = run_command("log {folders}")
   expect list.exit_code == 0
   list.stdout
-}
-
-// This is more file operations than any command here makes.
-const last_step = 400
-
-// Freezes a command before one of its file operations, and runs `meanwhile` if it got that far.
-fn freeze<T>(command: Str, step: Int, meanwhile: concurrent fn() -> T) -> (CommandResult, T?) {
-  results = sim.pause_at_file_operation(step, 1h, () => run_command(command), _ => meanwhile())
-  if step == last_step { expect results.1 is none }
-  results
 }
 
 test "a proposer that's frozen at any file operation holds up nobody, and then finishes"

@@ -105,6 +105,11 @@ fn open_part(folder: io.Folder, label: Label, part: Str) -> io.Folder {
 
 // Does some work on a labeled folder, and returns its label and the work's result.
 pub fn visit<R: Owned>(path: Path, work: fn(Store) -> R fails Trouble | io.Error) -> (Label, R) {
+  // A folder answers only if its label can be read twice, and is the same both times.
+  claim if succeeds {
+    read_label.calls.size == 2 and every read_label returned label { label == result.0 }
+  }
+
   folder = open(path)
   label = read_label(folder)
   ballots = open_part(folder, label, "ballots")
@@ -140,6 +145,11 @@ OfferFile is Json { is_saved = true }
 
 // A claim is an empty file, so that one listing shows them all however many rivals there are.
 fn Store.write_slip(self, position: Position, slip: Slip) {
+  // The file's name is synced after it's made.
+  claim if succeeds {
+    last io.Folder.sync(_, path) returned _ and path == "{position}"
+  }
+
   @ballots.make_folders("{position}")
   stem = "{position}/{slip.ballot.name()}"
 
@@ -180,6 +190,11 @@ fn Store.read_slip(self, position: Position, name: Str) -> Slip? {
 pub fn Store.exchange(self, position: Position, slip: Slip) -> List<Slip> {
   claim before Store.ballot_names(_, listed) { Store.write_slip(_, listed, slip) returned _ }
   claim if succeeds { result.has(slip) }
+
+  // No file is passed over.
+  claim if succeeds {
+    last Store.ballot_names(_, position) returned names and result.size == names.size
+  }
 
   @write_slip(position, slip)
   slips = @ballot_names(position).map(name => {
@@ -225,14 +240,32 @@ pub fn Store.recorded_positions(self) -> List<Position> {
 // All that a folder has for a position. `damaged` names the ballot files that can't be read.
 pub data Sight { record: Record, slips: List<Slip>, damaged: List<Text> }
 
-// Reads a position without changing it. The slips are as good as those that their proposers read,
-// since they come from a listing that began after every one of them was durable.
-pub fn Store.observe(self, position: Position) -> Sight {
-  var names = @ballot_names(position)
-  loop {
-    @ballots.sync("{position}")
-    earlier = replace(edit names, @ballot_names(position))
-    if names == earlier { break }
+// Returns a listing that began after every file in it was durable, or none if one came meanwhile.
+fn Store.durable_names(self, position: Position) -> List<Text>? {
+  // The same names were listed before a sync, and again after it.
+  claim before io.Folder.sync(_, path) { path == "{position}" and Store.ballot_names returned _ }
+  claim if succeeds and result is some(names) {
+    io.Folder.sync returned _
+      and every Store.ballot_names(_, at) returned listed { at == position and listed == names }
+  }
+
+  claim after io.Folder.sync returned _ { Store.ballot_names called }
+
+  names = @ballot_names(position)
+  @ballots.sync("{position}")
+  if @ballot_names(position) == names { names } else { none }
+}
+
+fn Store.read_sight(self, position: Position, names: [Text]) -> Sight {
+  // No file is passed over. Each is either a slip or damage.
+  claim if succeeds {
+    every name in names {
+      any Store.read_slip(_, at, file) returned slip {
+        at == position
+          and file == name
+          and if slip is some(whole) { result.slips.has(whole) } else { result.damaged.has(name) }
+      }
+    }
   }
 
   var sight = Sight { record: @read_record(position), slips: [], damaged: [] }
@@ -245,4 +278,17 @@ pub fn Store.observe(self, position: Position) -> Sight {
   }
 
   sight
+}
+
+// Reads a position without changing it. The slips are as good as those that their proposers read,
+// since they come from a listing that began after every one of them was durable.
+pub fn Store.observe(self, position: Position) -> Sight {
+  claim if succeeds {
+    last Store.durable_names(_, position) returned some(names)
+      and Store.read_sight(_, position, names) returned result
+  }
+
+  loop {
+    if @durable_names(position) is some(names) { return @read_sight(position, names) }
+  }
 }

@@ -73,3 +73,51 @@ test "a record replaces a damaged one, but not a different one" {
   expect record_at(10) == :held(decision(10, "x"))
   expect visit("a", store => store.recorded_positions()).1 == [9, 10]
 }
+
+test "an offer and a record survive a power loss" {
+  create("a", label)
+  offer = Slip { ..claim_by(8), offer: decision(1, "x").entry }
+  _ = exchange(1, offer)
+  record(decision(1, "x"))
+  Disk.restart(each(0..9))
+  expect observe(1) == Sight { record: :held(decision(1, "x")), slips: [offer], damaged: [] }
+}
+
+fn observe(position: Position) -> Sight { visit("a", store => store.observe(position)).1 }
+
+// Rivals that each add a claim just before one of the listings, and freeze before they sync it.
+type Rivals { before_listings: List<Int>, listings: Int = 0 }
+
+Rivals is Fs {
+  forward begin,
+    read,
+    write,
+    list_with_stat,
+    stat_path,
+    prefetch,
+    mkdir,
+    mkdir_above,
+    rename,
+    remove
+
+  fn list(edit self, at: system.At) -> Fs.list {
+    @listings += 1
+    if @before_listings.has(@listings) {
+      _ = io.create_new("a/store-5/ballots/1/1-{@listings}.claim", replacing: none) catch _ {
+        panic("the fake disk works")
+      }
+    }
+
+    Fs.list(at)
+  }
+}
+
+test "what a reader saw survives a power loss, whenever its writers froze" {
+  create("a", label)
+  _ = exchange(1, claim_by(0))
+  before_listings = [1, 2, 3, 4, 5].filter(_ => each(false, true))
+  seen = with Fs = Rivals { before_listings } { observe(1) }
+  Disk.restart(0)
+  expect seen.slips.has(claim_by(0))
+  expect observe(1) == seen
+}

@@ -50,6 +50,12 @@ pub fn records_of(folder: Str) -> List<Text?> {
     .map(path => read_file(path))
 }
 
+// Returns the path for another file among a folder's ballots for position 1.
+pub fn ballot_file(folder: Str, name: Str) -> Text {
+  sibling = files_in("/ballots/1/").filter(path => path.starts_with("{folder}/"))[0]
+  "{sibling.cut_last('/').0}/{name}"
+}
+
 pub fn move(from: Path, to: Path) { main_host().run_function(() => io.rename(from, to)) }
 
 // This is more file operations than any command here makes.

@@ -36,6 +36,22 @@ pub fn decision_in(copies: [Answer<Record>]) -> Decision? {
 
 // Returns the slips of the folders that could vote on the slot.
 pub fn replies_in(slot: Slot, sights: [Answer<Sight>]) -> List<Reply> {
+  // A damaged file may be a higher ballot, so a folder that has one is no witness.
+  claim every reply in result {
+    slot.voters.has(reply.folder) and any sight in sights {
+      sight.id == reply.folder
+        and sight.value.slips == reply.slips
+        and sight.value.damaged.size == 0
+    }
+  }
+
+  // Every other voter is heard.
+  claim every sight in sights {
+    if slot.voters.has(sight.id) and sight.value.damaged.size == 0 {
+      result.has(Reply { folder: sight.id, slips: sight.value.slips })
+    }
+  }
+
   sights
     .filter(sight => slot.voters.has(sight.id) and sight.value.damaged.is_empty())
     .map(sight => Reply { folder: sight.id, slips: sight.value.slips })
@@ -47,6 +63,17 @@ pub type Standing = decided(Decision) | offered | vacant
 // Reads the ballots of a slot that seems to have no record. `frontier` is from before the walk.
 // This fails if the folders can't show whether the list ends here.
 pub fn look_closer(edit group: Group, slot: Slot, frontier: Slot) -> Standing {
+  claim before verdict.judge(voters, replies) {
+    voters == slot.voters and replies_in(slot) returned replies
+  }
+
+  // The list is said to end here only if a majority show no offer, and nothing later is on record.
+  claim if succeeds and result is :vacant {
+    slot.position >= frontier.position
+      and last verdict.judge returned :open(doubt)
+      and doubt is :untouched | :only_claimed
+  }
+
   position = slot.position
   sights = group.ask(store => store.observe(position))
   if agreed(sights.filter_map(sight => sight.value.record.decision())) is some(decision) {

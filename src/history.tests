@@ -1,5 +1,7 @@
 import server/scenarios { CommandResult, run_command, write_file }
-import ./helpers { all_files, files_in, messages, printed, remove_all, stopped, with_group }
+import ./helpers {
+  all_files, ballot_file, files_in, messages, printed, remove_all, stopped, with_group,
+}
 
 test "any majority shows the whole list, and no file changes" with scenarios {
   with_group(() => {
@@ -37,6 +39,19 @@ test "ballots stand in for a record only where a majority confirms them" with sc
     remove_all("/decided/")
     expect run_command("log a b") == printed("1 \"x\"\n")
     expect run_command("log a c")
+      == CommandResult { stderr: messages("position 1 has an offer, and is still open") }
+  })
+}
+
+test "a folder with a damaged ballot file confirms nothing, since that may be a higher ballot"
+    with scenarios {
+  with_group(() => {
+    _ = run_command("propose -c x a b")
+    remove_all("/decided/")
+    write_file(ballot_file("a", "2-7.offer"), "junk")
+    expect run_command("log a b")
+      == stopped(1, "position 1 needs 2 of its 3 folders, so the list may be longer")
+    expect run_command("log a b c")
       == CommandResult { stderr: messages("position 1 has an offer, and is still open") }
   })
 }

@@ -77,6 +77,10 @@ type Finding = decided(Decision) | open | lost | contradictory
 // `slot` is none if an earlier position is unknown, since that one may have changed the voters.
 // `last` is the highest position that has a record. The text is the reason for the finding.
 fn Evidence.explain(self, slot: Slot?, last: Int) -> (Finding, Text) {
+  claim before verdict.judge(voters, replies) {
+    slot is some(known) and voters == known.voters and replies_in(known, @sights) returned replies
+  }
+
   records = @records()
   if records.size > 1 {
     versions = records.map(record => "{record.entry.describe()} in {@recorders_of(record)}")

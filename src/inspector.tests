@@ -1,6 +1,8 @@
-import server/scenarios { read_file, run_command, write_file }
+import server/scenarios { CommandResult, read_file, run_command, write_file }
 import ./entries { Command }
-import ./helpers { all_files, empty, files_in, is_emptied, printed, remove_all, with_group }
+import ./helpers {
+  all_files, ballot_file, empty, files_in, is_emptied, printed, remove_all, stopped, with_group,
+}
 import ./seal { seal, unseal }
 
 // Decides "x" in a and b, and returns the name of its ballot.
@@ -61,6 +63,25 @@ test "without records, it reasons from the ballots" with scenarios {
   })
 }
 
+test "an offer in a majority is still open if a ballot above it is there, or may be"
+    with scenarios {
+  with_group(() => {
+    ballot = decide_x()
+    remove_all("/decided/")
+    write_file(ballot_file("a", "2-7.claim"), "")
+    expect first_lines(2, "a b") == """
+      Position 1 is open
+        The highest offer is "x", in ballot {ballot}, but ballot 2-7 has outbid it. A proposer that finds it will adopt it.
+      """
+    remove_all("2-7.claim")
+    write_file(ballot_file("a", "2-7.offer"), "junk")
+    expect first_lines(2, "a b") == """
+      Position 1 is open
+        It needs 2 of its 3 folders, and 1 can vote. The others may hold a decision.
+      """
+  })
+}
+
 test "it names damaged files, and goes on past a lost record" with scenarios {
   with_group(() => {
     ballot = decide_x()
@@ -74,6 +95,32 @@ test "it names damaged files, and goes on past a lost record" with scenarios {
         The ballot file "{ballot}.offer" in a is damaged, so a can't vote here.
       Position 2 is decided: "y"
       """
+  })
+}
+
+test "after a lost record it trusts no ballots, since the voters may have changed" with scenarios {
+  with_group(() => {
+    _ = run_command("propose -c x -c y -c z a b")
+    remove_all("/ballots/1/")
+    remove_all("/decided/1")
+    remove_all("/decided/2")
+    report = run_command("inspect a b").stdout.lines().filter(line => line.starts_with("Position"))
+    expect report == [
+      "Position 1 has lost its record",
+      "Position 2 has lost its record",
+      "Position 3 is decided: \"z\"",
+      "Position 4 is open",
+    ]
+  })
+}
+
+test "without any label it describes the folders, and fails" with scenarios {
+  with_group(() => {
+    empty("a")
+    expect run_command("inspect a gone") == CommandResult {
+      ..stopped(1, "none of the folders has a readable label"),
+      stdout: "Folders\n  a {is_emptied}.\n  gone is missing.\n",
+    }
   })
 }
 

@@ -13,6 +13,8 @@ pub type Round = Int where it >= 1
 pub data Ballot is Json { round: Round, proposer: Id }
 
 pub fn Ballot.is_above(self, other: Ballot) -> Bool {
+  claim result == ((@round, @proposer) > (other.round, other.proposer))
+
   @round > other.round or (@round == other.round and @proposer > other.proposer)
 }
 

@@ -1,5 +1,9 @@
 // What the processes agree on: the entries of the list, and the folders that vote on each one.
+//
+// Other modules can't make up a Slot or a Decision. Apart from reading a record, they get one only
+// from `Slot.first`, `Decision.confirmed` and `Decision.next_slot`.
 import json { Json }
+import ./paxos { Ballot, Reply, Slip }
 
 // A random number that names a folder, a proposer or a proposal. It has at most 15 digits, which
 // any JSON reader keeps exact.
@@ -31,7 +35,15 @@ pub type Entry = command(Command) | rebuild(Rebuild)
 pub Entry is Json
 
 // A place in the list, and the folders that vote on it.
-pub data Slot is Json { position: Position, voters: Voters }
+pub type Slot { pub readonly position: Position, pub readonly voters: Voters }
+
+pub Slot is Json
+
+pub fn Slot.first(founders: Voters) -> Slot {
+  claim result.position == 1 and result.voters == founders
+
+  Slot { position: 1, voters: founders }
+}
 
 pub fn Slot.number_of(self, folder: Id) -> Number? { (try @voters.find(folder)) + 1 }
 
@@ -41,9 +53,23 @@ pub fn Slot.quorum_needed(self) -> Text {
   "position {@position} needs {@quorum()} of its {@voters.size} folders"
 }
 
-pub data Decision { slot: Slot, entry: Entry }
+pub type Decision { pub readonly slot: Slot, pub readonly entry: Entry }
 
 pub Decision is Json { is_saved = true }
+
+// `witnesses` have to be a majority of the slot's voters that hold the offer and no higher ballot.
+pub fn Decision.confirmed(
+  slot: Slot,
+  ballot: Ballot,
+  entry: Entry,
+  witnesses: [Reply],
+) -> Decision {
+  proved require paxos.is_clear(slot.voters, ballot, witnesses)
+  proved require every witness in witnesses { witness.slips.has(Slip { ballot, offer: entry }) }
+  claim result.slot == slot and result.entry == entry
+
+  Decision { slot: copy slot, entry }
+}
 
 pub fn Decision.next_slot(self) -> Slot {
   claim result.position == @slot.position + 1 and result.voters.size == @slot.voters.size

@@ -71,8 +71,9 @@ pub fn Group.open(folders: [Folder], timeout: Duration) -> Group {
 pub fn Group.name_of(self, site: Size) -> Str { @sites[site].folder.name }
 
 pub fn Group.first_slot(self) -> Slot {
-  voters = @founders else fail Failure.unavailable("none of the folders has a readable label")
-  Slot { position: 1, voters }
+  claim if succeeds { result.position == 1 and result.voters == @founders }
+
+  Slot.first(@founders else fail Failure.unavailable("none of the folders has a readable label"))
 }
 
 // Visits the group's folders side by side, and returns the answers in the folders' order.

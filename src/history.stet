@@ -2,7 +2,7 @@
 import io
 import ./entries { Decision, Position, Slot }
 import ./group { Answer, Failure, Group, agreed }
-import ./paxos { Reply }
+import ./paxos { Reply, Slip }
 import ./store { Record, Sight }
 import ./verdict
 
@@ -80,8 +80,12 @@ pub fn look_closer(edit group: Group, slot: Slot, frontier: Slot) -> Standing {
     return :decided(decision)
   }
 
-  match verdict.judge(slot.voters, replies_in(slot, sights)) {
-    :decided(_, entry) => :decided(Decision { slot, entry })
+  replies = replies_in(slot, sights)
+  match verdict.judge(slot.voters, replies) {
+    :decided(ballot, entry) => {
+      witnesses = verdict.witnesses(replies, Slip { ballot, offer: entry })
+      :decided(Decision.confirmed(slot, ballot, entry, witnesses))
+    }
     :open(:outbid(_, _, _) | :minority(_, _)) => :offered
     :open(_) if position < frontier.position => fail lost_record(position)
     :open(:too_few_folders) =>

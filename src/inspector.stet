@@ -100,10 +100,10 @@ fn Evidence.explain(self, slot: Slot?, last: Int) -> (Finding, Text) {
   replies = replies_in(known, @sights)
   match verdict.judge(known.voters, replies) {
     :decided(ballot, entry) => {
-      witnesses = paxos.folders_of(verdict.witnesses(replies, Slip { ballot, offer: entry }))
-      majority = @folders_where(sight => witnesses.has(sight.id))
+      witnesses = verdict.witnesses(replies, Slip { ballot, offer: entry })
+      majority = @folders_where(sight => witnesses.any(witness => witness.folder == sight.id))
       (
-        :decided(Decision { slot: known, entry }),
+        :decided(Decision.confirmed(known, ballot, entry, witnesses)),
         "It has no record, but a majority ({majority}) hold ballot {ballot.name()}'s offer and no higher ballot.",
       )
     }

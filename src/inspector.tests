@@ -1,5 +1,4 @@
 import server/scenarios { CommandResult, read_file, run_command, write_file }
-import ./entries { Command }
 import ./helpers {
   all_files, ballot_file, empty, files_in, is_emptied, printed, remove_all, stopped, with_group,
 }
@@ -143,7 +142,7 @@ test "forged records are reported, and stop the other commands" with scenarios {
     _ = decide_x()
     path = files_in("/decided/1").sorted()[1]
     real = unseal<Decision>(read_file(path) else "") else panic("the record is whole")
-    write_file(path, seal(Decision { ..real, entry: :command(Command { id: 0, text: "forged" }) }))
+    write_file(path, seal(json.decode<Decision>(json.encode(real).replace(`"x"`, `"forged"`))))
     expect first_lines(2, "a b") == """
       Position 1 is contradictory
         Its records differ: "x" in a; "forged" in b.

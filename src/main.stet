@@ -10,7 +10,28 @@ import ./inspector
 import ./proposer { Proposer }
 import ./rebuild
 import ./repair
+import ./seal
 import ./setup
+import ./store { Store }
+
+// No command gets round the functions that the claims are about.
+claim never uses entries.Slot.first except [Group.first_slot]
+claim never uses seal.unseal except [store.read_label, Store.read_slip, Store.read_record]
+claim never uses Store.write_slip except [Store.exchange]
+claim never uses Store.exchange except [proposer.exchange]
+claim never uses proposer.exchange except [proposer.run_ballot]
+claim never uses proposer.run_ballot except [Proposer.settle]
+claim never uses store.create except [setup.init, rebuild.rebuild]
+
+claim never uses files except [
+  files.read,
+  io.Folder.open_to_edit,
+  io.Folder.sync,
+  io.make_folders,
+  store.create,
+  Store.write_slip,
+  Store.write_record,
+]
 
 // Agrees with other processes on one list of commands, through a majority of storage folders.
 data Options {

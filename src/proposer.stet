@@ -3,13 +3,24 @@ import tasks
 import ./entries { Decision, Entry, Id, Slot, new_id }
 import ./group { Failure, Group, agreed }
 import ./paxos { Ballot, Reply, Round, Slip }
-import ./store { Trouble }
+import ./store { Store, Trouble }
 
 // A folder that has the decision's record gives that, and takes no more ballots.
 type Response = record(Decision) | slips(List<Slip>)
 
 // Writes a slip to each voter and reads the others'. It also returns any decision that's on record.
 fn exchange(edit group: Group, slot: Slot, slip: Slip) -> (Decision?, List<Reply>) {
+  // This very slip goes to the slot's voters, and to no other folder.
+  claim before Store.exchange(store, position, written) {
+    position == slot.position and written == slip and slot.voters.has(store.label.id)
+  }
+
+  claim if succeeds {
+    every reply in result.1 { reply.slips.has(slip) }
+  }
+
+  claim if succeeds and result.0 is some(decision) { decision.slot.position == slot.position }
+
   answers = group.ask(store => {
     if store.read_record(slot.position) is :held(decision) { return Response.record(decision) }
     if not slot.voters.has(store.label.id) { fail Trouble.not_a_voter }
@@ -19,8 +30,9 @@ fn exchange(edit group: Group, slot: Slot, slip: Slip) -> (Decision?, List<Reply
   var records = List<Decision>(), replies = List<Reply>()
   for answer in take answers {
     match take answer.value {
-      :record(decision) => records.push(decision)
-      :slips(slips) => replies.push(Reply { folder: answer.id, slips })
+      :record(decision) if decision.slot.position == slot.position => records.push(decision)
+      :slips(slips) if slips.has(slip) => replies.push(Reply { folder: answer.id, slips })
+      :record(_) | :slips(_) => panic("a folder answers the question that it was asked")
     }
   }
 
@@ -70,7 +82,7 @@ fn run_ballot(edit group: Group, slot: Slot, ballot: Ballot, own: Entry?) -> Out
     return :stopped(obstacle, entry)
   }
 
-  :decided(Decision { slot: copy slot, entry })
+  :decided(Decision.confirmed(slot, ballot, entry, replies))
 }
 
 const shortest_pause = 4ms

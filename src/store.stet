@@ -214,6 +214,8 @@ pub fn Record.decision(self) -> Decision? {
 }
 
 pub fn Store.read_record(self, position: Position) -> Record {
+  claim if succeeds and result is :held(decision) { decision.slot.position == position }
+
   file = @decided.read("{position}") catch io.Error { reason: :missing, .. } { return :absent }
   if unseal<Decision>(file) is some(decision) and decision.slot.position == position {
     :held(decision)

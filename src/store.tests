@@ -1,5 +1,5 @@
 import system { FakeDisk }
-import ./entries { Command, Slot }
+import ./entries { Command }
 
 with Fs, Disk, FileInfo, FileControl = FakeDisk.new()
 
@@ -8,10 +8,9 @@ const label = Label { founders: [5, 6, 7], id: 5 }
 fn claim_by(proposer: Id) -> Slip { Slip { ballot: Ballot { round: 1, proposer } } }
 
 fn decision(position: Position, text: Str) -> Decision {
-  Decision {
-    slot: Slot { position, voters: label.founders },
-    entry: :command(Command { id: 1, text }),
-  }
+  slot = "\{\"position\":{position},\"voters\":{json.encode(label.founders)}}"
+  entry: Entry = :command(Command { id: 1, text })
+  json.decode<Decision>("\{\"slot\":{slot},\"entry\":{json.encode(entry)}}")
 }
 
 fn exchange(position: Position, slip: Slip) -> List<Slip> {

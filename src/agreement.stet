@@ -16,21 +16,23 @@ pub spec fn is_from(attempts: [Attempt], slip: Slip) -> Bool {
   }
 }
 
-// Each proposer followed the rules, no ballot offered two entries, and every offer that a proposer
-// read before making its own came from another attempt.
+// Its proposer followed the rules, its ballot offered no other entry, and every offer that it read
+// before making its own came from another of the position's `attempts`.
+pub spec fn is_lawful(voters: [Id], attempts: [Attempt], attempt: Attempt) -> Bool {
+  is_clear(voters, attempt.ballot, attempt.found)
+    and may_offer(attempt.found, attempt.entry)
+    and every other in attempts {
+      other.ballot != attempt.ballot or other.entry == attempt.entry
+    }
+    and every reply in attempt.found {
+      every slip in reply.slips {
+        slip.offer is none or (slip.ballot != attempt.ballot and is_from(attempts, slip))
+      }
+    }
+}
+
 pub spec fn follows_rules(voters: [Id], attempts: [Attempt]) -> Bool {
-  every attempt in attempts {
-    is_clear(voters, attempt.ballot, attempt.found)
-      and may_offer(attempt.found, attempt.entry)
-      and every other in attempts {
-        other.ballot != attempt.ballot or other.entry == attempt.entry
-      }
-      and every reply in attempt.found {
-        every slip in reply.slips {
-          slip.offer is none or (slip.ballot != attempt.ballot and is_from(attempts, slip))
-        }
-      }
-  }
+  every attempt in attempts { is_lawful(voters, attempts, attempt) }
 }
 
 // This is all that's asked of a folder. If two slips are each written there and followed by a read,

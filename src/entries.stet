@@ -71,7 +71,23 @@ pub fn Decision.confirmed(
   Decision { slot: copy slot, entry }
 }
 
+// A rebuild entry puts its folder in the place that it names, unless that folder votes already.
+pub spec fn Decision.leads_to(self, next: Slot) -> Bool {
+  next.position == @slot.position + 1
+    and next.voters.size == @slot.voters.size
+    and every index, voter in next.voters {
+      if @entry is :rebuild(rebuild)
+          and rebuild.number == index + 1
+          and not @slot.voters.has(rebuild.folder) {
+        voter == rebuild.folder
+      } else {
+        voter == @slot.voters[index]
+      }
+    }
+}
+
 pub fn Decision.next_slot(self) -> Slot {
+  claim @leads_to(result)
   claim result.position == @slot.position + 1 and result.voters.size == @slot.voters.size
 
   // Only a decided rebuild gives a folder a vote, or takes one away.

@@ -21,7 +21,7 @@ claim never uses Store.write_slip except [Store.exchange]
 claim never uses Store.exchange except [proposer.exchange]
 claim never uses proposer.exchange except [proposer.run_ballot]
 claim never uses proposer.run_ballot except [Proposer.settle]
-claim never uses store.create except [setup.init, rebuild.rebuild]
+claim never uses store.create except [setup.init, rebuild.label_anew]
 
 claim never uses files except [
   files.read,

@@ -54,6 +54,17 @@ fn check_is_current(group: Group, target: Size) {
   if group.sites[target].trouble is not none { fail unusable(group, target) }
 }
 
+// Labels a blank folder, and returns its id.
+fn label_anew(group: Group, target: Size) -> Id {
+  // The folder never gets an old id back. It gets one that has just been drawn at random.
+  claim before store.create(_, label) { new_id returned label.id }
+
+  label = Label { founders: group.first_slot().voters, id: new_id() }
+  folder = group.sites[target].folder
+  folder.run(group.timeout, () => store.create(folder.path, label))
+  label.id
+}
+
 // Makes the group's folder `target` a voter that holds every record, and returns its number. If
 // it's interrupted, running it again finishes the work.
 pub fn rebuild(edit group: Group, target: Size, asked: Number?) -> Number {
@@ -64,13 +75,8 @@ pub fn rebuild(edit group: Group, target: Size, asked: Number?) -> Number {
 
   number = lost_number(slot.voters, group.ask(_ => true).map(answer => answer.id), asked)
   lost = slot.voters[number - 1]
-  id = known_id else new_id()
-  if known_id is none {
-    label = Label { founders: group.first_slot().voters, id }
-    folder = group.sites[target].folder
-    folder.run(group.timeout, () => store.create(folder.path, label))
-    slot = repair.repair(edit group).next
-  }
+  id = known_id else label_anew(group, target)
+  if known_id is none { slot = repair.repair(edit group).next }
 
   own: Entry = :rebuild(Rebuild { number, folder: id })
   var proposer = Proposer()

@@ -79,6 +79,15 @@ fn with_group(files: [cli.File], timeout: Duration, work: fn(edit Group) fails F
 }
 
 fn propose(edit group: Group, commands: [Text]) {
+  // It prints only what was decided for its own commands, and has a line for each.
+  claim before Console.print(line) {
+    last Proposer.append returned decision and line == decision.line()
+  }
+
+  claim if succeeds {
+    Proposer.append.calls.size == commands.size and Console.print.calls.size == commands.size
+  }
+
   if not repair.catch_up(edit group) { warn("some folders are still behind, so run repair") }
   var slot = group.frontier(), proposer = Proposer()
   for text in commands {

@@ -79,6 +79,7 @@ pub spec fn is_clear(voters: [Id], ballot: Ballot, replies: [Reply]) -> Bool {
 // Says what stops a ballot from going on, given what its proposer read after writing a slip.
 pub fn obstacle(voters: [Id], ballot: Ballot, replies: [Reply]) -> Obstacle? {
   claim (result is none) == is_clear(voters, ballot, replies)
+  claim if result is some(:outbid(rival)) { rival.is_above(ballot) }
 
   spec folders = folders_of(replies)
   proof count_same(voters, voter => folders.has(voter), voter => has_replied(replies, voter))
@@ -96,6 +97,12 @@ pub fn highest_offer(replies: [Reply]) -> Slip? {
   }
 
   highest(slips_of(replies).filter(slip => slip.offer is not none))
+}
+
+pub spec fn has_no_offer(replies: [Reply]) -> Bool {
+  every reply in replies {
+    every slip in reply.slips { slip.offer is none }
+  }
 }
 
 // Every offer that was read is matched or outranked by an offer of `entry` that was read.

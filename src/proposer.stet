@@ -55,7 +55,8 @@ fn run_ballot(edit group: Group, slot: Slot, ballot: Ballot, own: Entry?) -> Out
         or (last exchange(_, _, first) returned seen
           and first.offer is none
           and paxos.is_clear(slot.voters, ballot, seen.1)
-          and paxos.may_offer(seen.1, entry)))
+          and paxos.may_offer(seen.1, entry)
+          and (own == entry or not paxos.has_no_offer(seen.1))))
   }
 
   // A decision was on record already, or else a majority took its offer and showed nothing higher.
@@ -67,7 +68,15 @@ fn run_ballot(edit group: Group, slot: Slot, ballot: Ballot, own: Entry?) -> Out
           and paxos.is_clear(slot.voters, ballot, seen.1)))
   }
 
+  claim if succeeds and result is :decided(decision) { decision.slot.position == slot.position }
   claim if succeeds and result is :vacant { own is none }
+
+  // A ballot that stops owns up to what it offered.
+  claim if succeeds and result is :stopped(_, offered) {
+    every exchange(_, _, slip) returned _ { slip.offer is none or slip.offer == offered }
+  }
+
+  claim if succeeds and result is :stopped(:outbid(rival), _) { rival.is_above(ballot) }
 
   (known, found) = exchange(edit group, slot, Slip { ballot })
   if known is some(decision) { return :decided(decision) }
@@ -85,6 +94,10 @@ fn run_ballot(edit group: Group, slot: Slot, ballot: Ballot, own: Entry?) -> Out
   :decided(Decision.confirmed(slot, ballot, entry, replies))
 }
 
+spec fn has_offered(entry: Entry?) -> Bool {
+  any run_ballot returned :stopped(_, offered) { offered == entry }
+}
+
 const shortest_pause = 4ms
 
 // `pause` is the longest wait after being outbid. It doubles with each loss and halves with each
@@ -97,11 +110,31 @@ pub fn Proposer.new() -> Proposer { Proposer {} }
 // returns none if nothing was offered there.
 pub fn Proposer.settle(edit self, edit group: Group, slot: Slot, own: Entry?) -> Decision? {
   claim if succeeds and own is not none { result is not none }
+  claim if succeeds and result is some(decision) {
+    decision.slot.position == slot.position and last run_ballot returned :decided(decision)
+  }
+
+  // No ballot is used twice, so none can offer two entries.
+  claim before run_ballot(_, at, ballot, entry) {
+    at == slot
+      and entry == own
+      and new_id returned ballot.proposer
+      and every run_ballot(_, _, earlier, _) returned _ { earlier.round < ballot.round }
+  }
+
+  claim before Group.record(_, decision) { last run_ballot returned :decided(decision) }
+
+  // A proposal that was offered is left in doubt, and is never said to have failed.
+  claim if fails and run_ballot never failed and own is not none and has_offered(own) {
+    fails Failure.in_doubt(_)
+  }
 
   // A new id keeps these ballots apart from all others, even those of this process.
   proposer = new_id()
   var round: Round = 1, has_offered_own = false
   loop {
+    invariant has_offered_own or own is none or not has_offered(own)
+
     match run_ballot(edit group, slot, Ballot { round, proposer }, own) {
       :decided(decision) => {
         _ = group.record(decision)  // The ballots hold the decision, even if this fails.
@@ -134,12 +167,38 @@ fn lost_majority(slot: Slot, own: Entry?, has_offered_own: Bool) -> Failure {
 
 // Returns the slot's decision, which is `own` unless another entry got there first.
 pub fn Proposer.compete(edit self, edit group: Group, slot: Slot, own: Entry) -> Decision {
+  claim before Proposer.settle(_, _, at, entry) { at == slot and entry == own }
+  claim if succeeds {
+    result.slot.position == slot.position
+      and last Proposer.settle returned some(decision)
+      and decision == result
+  }
+
   @settle(edit group, slot, own) else panic("a proposer with an entry always has one to offer")
 }
 
 // Offers a command at each slot from `start` on, until it's decided. It moves on only once it knows
 // that a slot went to something else, so the command can't be decided twice.
 pub fn Proposer.append(edit self, edit group: Group, start: Slot, text: Str) -> Decision {
+  claim before Proposer.compete(_, _, slot, own) {
+    own is :command(command)
+      and command.text == text
+      and new_id returned command.id
+      and every Proposer.compete(_, _, earlier, entry) returned decision {
+        entry == own
+          and decision.entry != own
+          and decision.slot.position == earlier.position
+          and earlier.position < slot.position
+      }
+  }
+
+  // What it reports is a decision for this very command, and not for another with the same text.
+  claim if succeeds {
+    last Proposer.compete(_, _, _, own) returned decision
+      and decision == result
+      and result.entry == own
+  }
+
   own: Entry = :command(entries.Command { id: new_id(), text })
   var slot = start
   loop {

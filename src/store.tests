@@ -120,3 +120,84 @@ test "what a reader saw survives a power loss, whenever its writers froze" {
   expect seen.slips.has(claim_by(0))
   expect observe(1) == seen
 }
+
+test "an offer under another ballot's name is damage, and another tool's hidden file isn't" {
+  create("a", label)
+  offer = OfferFile { position: 1, ballot: claim_by(7).ballot, entry: decision(1, "x").entry }
+  Fs.files["a/store-5/ballots/1/1-8.offer"] = copy seal(offer).bytes
+  Fs.files["a/store-5/ballots/1/.nfs0001"] = []
+  expect observe(1) == Sight { record: :absent, slips: [], damaged: ["1-8.offer"] }
+}
+
+test "a label is never replaced" {
+  create("a", label)
+  expect create("a", Label { ..label, id: 9 }) fails io.Error { reason: :exists, .. }
+  expect visit("a", _ => true).0 == label
+}
+
+// This is more calls than any visit here makes.
+const last_call = 80
+
+test "a disk error is never taken for a missing label, ballot or record" {
+  create("a", label)
+  offer = Slip { ..claim_by(8), offer: decision(1, "x").entry }
+  _ = exchange(1, offer)
+  record(decision(1, "x"))
+  call = each(0..=last_call)
+  Disk.failing_calls = [call]
+  if each(true, false) {
+    sight = observe(1) catch io.Error(_) {
+      expect call < last_call
+      return
+    }
+
+    expect sight == Sight { record: :held(decision(1, "x")), slips: [offer], damaged: [] }
+  } else {
+    slips = exchange(1, claim_by(9)) catch io.Error(_) {
+      expect call < last_call
+      return
+    }
+
+    expect slips == [offer, claim_by(9)]
+  }
+}
+
+test "a write is durable even if it builds on one that stopped halfway" {
+  create("a", label)
+  slip = each(claim_by(8), Slip { ..claim_by(8), offer: decision(1, "x").entry })
+  Disk.failing_changes = [each(0..last_call)]
+  _ = exchange(1, slip) catch io.Error(_) {}
+  record(decision(1, "x")) catch io.Error(_) {}
+  Disk.failing_changes = []
+  _ = exchange(1, slip)
+  record(decision(1, "x"))
+  Disk.restart(0)
+  expect observe(1) == Sight { record: :held(decision(1, "x")), slips: [slip], damaged: [] }
+}
+
+// The first release wrote these. Every process that shares a folder has to write the same bytes.
+test "the files keep their form" {
+  id = 954591150099161
+  founders: Voters = [id, 418671214985007, 824194306528029]
+  ballot = Ballot { round: 1, proposer: 703086539944079 }
+  entry: Entry = :command(Command { id: 492115343787323, text: `open "valve"` })
+  create("a", Label { founders, id })
+  _ = exchange(1, Slip { ballot })
+  slips = exchange(1, Slip { ballot, offer: entry })
+  witnesses = founders.map(folder => paxos.Reply { folder, slips })
+  record(Decision.confirmed(entries.Slot.first(founders), ballot, entry, witnesses))
+
+  voters = "[954591150099161,418671214985007,824194306528029]"
+  command = `{"command":{"id":492115343787323,"text":"open \"valve\""}}`
+  offer = `{"position":1,"ballot":{"round":1,"proposer":703086539944079},"entry":` + command
+  expected: List<(Text, Text)> = [
+    ("a/label", `{"founders":` + voters + `,"id":954591150099161}` + "\nd4f74f7d\n"),
+    ("a/store-{id}/ballots/1/1-703086539944079.claim", ""),
+    ("a/store-{id}/ballots/1/1-703086539944079.offer", offer + "}\nbda1a035\n"),
+    (
+      "a/store-{id}/decided/1",
+      `{"slot":{"position":1,"voters":` + voters + `},"entry":` + command + "}\n7c25de5b\n",
+    ),
+  ]
+  expect Fs.files.map((path, contents) => (copy path, contents.utf8_lossy())).sorted() == expected
+}

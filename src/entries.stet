@@ -12,6 +12,11 @@ pub type Id = Int where 0 <= it < id_limit
 
 pub fn new_id() -> Id { Random.below(id_limit) }
 
+// The proofs assume that no id is drawn twice.
+test "ids don't repeat" {
+  expect Set.of(List.filled_by(10_000, _ => new_id())).size == 10_000
+}
+
 // An entry's number in the list.
 pub type Position = Int where it >= 1
 
@@ -47,7 +52,11 @@ pub fn Slot.first(founders: Voters) -> Slot {
 
 pub fn Slot.number_of(self, folder: Id) -> Number? { (try @voters.find(folder)) + 1 }
 
-pub fn Slot.quorum(self) -> Int { @voters.size / 2 + 1 }
+pub fn Slot.quorum(self) -> Int {
+  claim 2 * (result - 1) <= @voters.size < 2 * result
+
+  @voters.size / 2 + 1
+}
 
 pub fn Slot.quorum_needed(self) -> Text {
   "position {@position} needs {@quorum()} of its {@voters.size} folders"

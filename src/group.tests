@@ -1,7 +1,13 @@
-import server/scenarios { CommandResult, run_command }
-import ./helpers {
-  all_files, freeze, last_step, messages, move, printed, records_of, stopped, with_group,
+import json
+import tasks
+import server/scenarios {
+  CommandResult, read_file, remove_file, run_command, set_disk_fault, wait_for, write_file,
 }
+import ./helpers {
+  all_files, ballot_file, files_in, freeze, last_step, messages, move, printed, records_of, stopped,
+  with_group,
+}
+import ./seal { seal, unseal }
 
 fn contents_of(folder: Str) -> List<(Text, List<u8>)> {
   all_files()
@@ -48,5 +54,89 @@ test "two groups aren't mixed by a run that began without any folder" with scena
     if moved is none { return }
     expect frozen.exit_code != 0 and frozen.stdout == ""
     expect records_of("x").is_empty() and records_of("y") == records
+  })
+}
+
+test "a folder that's needed gets a second chance, and no third" with scenarios {
+  with_group(() => {
+    set_disk_fault(:stalled("b"))
+    start = Clock.monotonic()
+    expect run_command("propose -c x a b") == stopped(1, """
+      b didn't answer in time
+      position 1 needs 2 of its 3 folders; the proposal won't be decided
+      """)
+    expect Clock.monotonic() - start < 5s
+
+    (result, _) = tasks.all(
+      () => run_command("propose -c y a b"),
+      () => {
+        _ = tasks.sleep(3s)
+        set_disk_fault(:ok)
+      },
+    )
+
+    expect result == printed("1 \"y\"\n")
+  })
+}
+
+test "a folder that has answered again is forgiven its timeout" with scenarios {
+  with_group(() => {
+    set_disk_fault(:stalled("b"))
+    (result, _) = tasks.all(
+      () => run_command("propose {"-c x ".repeat(20)} a b"),
+      () => {
+        _ = tasks.sleep(3s)
+        set_disk_fault(:ok)
+        wait_for(1s, () => not records_of("b").is_empty())
+        set_disk_fault(:stalled("b"))
+        _ = tasks.sleep(3s)
+        set_disk_fault(:ok)
+      },
+    )
+
+    expect (result.exit_code, result.stdout.lines().size) == (0, 20)
+  })
+}
+
+test "damage is still reported after the folder has answered again" with scenarios {
+  with_group(() => {
+    _ = run_command("propose -c x a b c")
+    for path in files_in("/decided/") { remove_file(path) }
+    damaged = ballot_file("c", "2-7.offer")
+    write_file(damaged, "junk")
+    expect run_command("propose -c y a b c") == CommandResult {
+      stdout: "2 \"y\"\n",
+      stderr: messages("c has a damaged file, {damaged.trim_prefix("c/")}"),
+    }
+  })
+}
+
+test "a folder that can't be synced counts as failed, even for a reader" with scenarios {
+  with_group(() => {
+    set_disk_fault(:error)
+    result = run_command("{each("log", "inspect")} a b c")
+    expect result.exit_code == 1
+      and result.stderr.ends_with("none of the folders has a readable label\n")
+  })
+}
+
+test "a damaged last record doesn't hide a gap before it" with scenarios {
+  with_group(() => {
+    _ = run_command("propose -c x -c y -c z a b")
+    for path in files_in("/decided/1") + files_in("/ballots/1/") { remove_file(path) }
+    for path in files_in("/decided/3") { write_file(path, "junk") }
+    expect run_command("log a b") == stopped(1, "position 1 has lost its record")
+    expect run_command("propose -c next a b") == printed("4 \"next\"\n")
+  })
+}
+
+test "records that differ only in their voters contradict each other" with scenarios {
+  with_group(() => {
+    _ = run_command("propose -c x a b")
+    path = files_in("/decided/1")[0]
+    real = unseal<Decision>(read_file(path) else "") else panic("the record is whole")
+    write_file(path, seal(json.decode<Decision>(json.encode(real).replace("[", "[7,"))))
+    expect run_command("propose -c y a b")
+      == stopped(1, "the records of position 1 contradict each other")
   })
 }

@@ -3,7 +3,7 @@ import io
 import ./entries { Decision, Position, Slot }
 import ./group { Answer, Failure, Group, agreed }
 import ./paxos { Reply, Slip }
-import ./store { Record, Sight }
+import ./store { Record, Sight, Store }
 import ./verdict
 
 const batch_size = 64
@@ -19,6 +19,10 @@ pub fn Reader.copies(edit self, edit group: Group, position: Position) -> List<A
     @start = position
     @end = position + batch_size
     @batch = group.ask(store => {
+      // What it read will survive a power loss.
+      claim if succeeds { Store.sync returned _ }
+      claim before Store.read_record { Store.sync never called }
+
       records = List.filled_by(batch_size, i => store.read_record(position + i))
       store.sync()
       records

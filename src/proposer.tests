@@ -1,5 +1,7 @@
 import server/scenarios { CommandResult, read_file, run_command, set_disk_fault, write_file }
-import ./helpers { empty, files_in, is_emptied, messages, printed, remove_all, stopped, with_group }
+import ./helpers {
+  empty, files_in, is_emptied, messages, printed, remove_all, stopped, with_group, with_tool,
+}
 
 const no_majority = "position 1 needs 2 of its 3 folders; the proposal won't be decided"
 
@@ -25,6 +27,22 @@ test "a minority decides nothing, and its proposal is never adopted" with scenar
   with_group(() => {
     expect run_command("propose -c x a") == stopped(1, no_majority)
     expect run_command("propose -c y a b c") == printed("1 \"y\"\n")
+  })
+}
+
+test "a group of any size needs more than half of its folders" with scenarios {
+  size = each(1..=6)
+  named = each(1..=size)
+  folders = ["a", "b", "c", "d", "e", "f"]
+  with_tool(() => {
+    _ = run_command("init {folders[..size].join(" ")}")
+    needed = [1, 2, 2, 3, 3, 4][size - 1]
+    expect run_command("propose -c x {folders[..named].join(" ")}")
+      == if named >= needed {
+        printed("1 \"x\"\n")
+      } else {
+        stopped(1, "position 1 needs {needed} of its {size} folders; the proposal won't be decided")
+      }
   })
 }
 

@@ -56,6 +56,16 @@ pub fn ballot_file(folder: Str, name: Str) -> Text {
   "{sibling.cut_last('/').0}/{name}"
 }
 
+// Returns the entries that an inspector's report calls decided, as `log` would print them.
+pub fn decided_in(report: Str) -> Text {
+  report.lines()
+    .filter_map(line => {
+      (position, entry) = (try line.strip_prefix("Position ")).cut_text(" is decided: ")
+      "{position} {try entry}\n"
+    })
+    .join("")
+}
+
 pub fn move(from: Path, to: Path) { main_host().run_function(() => io.rename(from, to)) }
 
 // This is more file operations than any command here makes.

@@ -43,6 +43,18 @@ test "ballots stand in for a record only where a majority confirms them" with sc
   })
 }
 
+test "an offer that was outbid is open, until a repair settles it" with scenarios {
+  with_group(() => {
+    _ = run_command("propose -c x a b")
+    remove_all("/decided/")
+    write_file(ballot_file("a", "2-7.claim"), "")
+    expect run_command("log a b")
+      == CommandResult { stderr: messages("position 1 has an offer, and is still open") }
+    expect run_command("repair a b").stdout.starts_with("Settled 1 \"x\".\n")
+    expect run_command("log a b") == printed("1 \"x\"\n")
+  })
+}
+
 test "a folder with a damaged ballot file confirms nothing, since that may be a higher ballot"
     with scenarios {
   with_group(() => {

@@ -1,7 +1,7 @@
 // Compares any series of commands and losses with a model that's written from the spec: a list that
 // grows only when two of the three folders are both present and intact.
 import server/scenarios { power_loss, run_command }
-import ./helpers { empty, with_group }
+import ./helpers { decided_in, empty, with_group }
 
 type Unit = a | b | c
 
@@ -65,6 +65,8 @@ test "every majority shows the model's list" (steps: Steps) with scenarios {
         } else {
           expect log.exit_code == 1 and model.list.join("").starts_with(log.stdout)
         }
+
+        expect decided_in(run_command("inspect {names(away)}").stdout) == log.stdout
       }
     }
   })

@@ -1,7 +1,7 @@
 // Several processes at once, while they freeze or die and the disk fails.
 import tasks
 import server/scenarios { CommandResult, run_command }
-import ./helpers { empty, freeze, last_step, with_group }
+import ./helpers { decided_in, empty, freeze, last_step, move, with_group }
 
 // Checks a proposal's result against the final list.
 fn check_proposal(list: Str, text: Str, result: CommandResult) {
@@ -63,6 +63,27 @@ test "a proposer may sleep through the loss and rebuild of one of its folders" w
   })
 }
 
+test "a proposer that sleeps through the replacement of every folder catches up from the records"
+    with scenarios {
+  set_time_limit(120s)
+  step = each(1..=last_step)
+  with_group(() => {
+    (frozen, _) = freeze("propose -c frozen a b", step, () => {
+      for request in ["new-c a b", "new-b a new-c", "new-a new-b new-c"] {
+        expect run_command("rebuild --into {request}").exit_code == 0
+      }
+
+      move("a", "old-a")
+      move("new-a", "a")
+      move("b", "old-b")
+      move("new-b", "b")
+    })
+
+    expect frozen.exit_code == 0
+    check_proposal(final_list("a b"), "frozen", frozen)
+  })
+}
+
 test "a proposer that loses its majority says whether its command may yet be decided"
     with scenarios {
   set_time_limit(120s)
@@ -93,6 +114,23 @@ test "what a reader calls decided halfway through a ballot stays decided" with s
     expect report.starts_with(
       if log == "" { "Position 1 is open" } else { "Position 1 is decided" }
     )
+  })
+}
+
+test "a reader may be frozen while the list grows and the voters change" with scenarios {
+  set_time_limit(120s)
+  command = each("log", "inspect")
+  step = each(1..=last_step)
+  with_group(() => {
+    _ = run_command("propose -c x a b")
+    (frozen, _) = freeze("{command} a c", step, () => {
+      _ = run_command("propose -c y a b")
+      _ = run_command("rebuild --into new a b")
+      _ = run_command("propose -c z b new")
+    })
+
+    shown = if command == "log" { frozen.stdout } else { decided_in(frozen.stdout) }
+    expect shown.starts_with("1 \"x\"\n") and final_list("a b").starts_with(shown)
   })
 }
 

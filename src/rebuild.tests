@@ -1,5 +1,10 @@
-import server/scenarios { CommandResult, power_loss, run_command, write_file }
-import ./helpers { all_files, empty, printed, records_of, stopped, with_group, with_tool }
+import server/scenarios {
+  CommandResult, power_loss, read_file, run_command, set_disk_fault, start_command, wait_for,
+  write_file,
+}
+import ./helpers {
+  all_files, empty, is_emptied, printed, records_of, stopped, with_group, with_tool,
+}
 
 fn votes_as(folder: Str, number: Int) -> CommandResult {
   printed("{folder} is up to date, and votes as folder {number}.\n")
@@ -71,6 +76,43 @@ test "a damaged folder has to be emptied first" with scenarios {
     write_file("c/label", "junk")
     expect run_command("rebuild --into c a b")
       == stopped(2, "c has a damaged file, label\nc has to be emptied first")
+  })
+}
+
+test "a target that hangs isn't taken for a blank one" with scenarios {
+  with_group(() => {
+    set_disk_fault(:stalled("c"))
+    expect run_command("rebuild --into c a b")
+      == stopped(1, "c didn't answer in time\nc couldn't be brought up to date")
+    expect run_command("log a b") == printed("")
+  })
+}
+
+// Freezes a rebuild of the absent folder 3 into d as soon as d has its label, and runs `meanwhile`.
+fn rebuild_around(meanwhile: fn()) -> CommandResult {
+  process = start_command("--timeout 1h rebuild --into d a b")
+  wait_for(1s, () => read_file("d/label") is not none)
+  process.signal(:stop)
+  meanwhile()
+  process.signal(:cont)
+  exit_code = process.wait_for_exit(1m) else panic("the rebuild never ended")
+  CommandResult { exit_code, stdout: process.stdout(), stderr: process.stderr() }
+}
+
+test "a target that fails before it's up to date gets no vote" with scenarios {
+  with_group(() => {
+    _ = run_command("propose -c x a b")
+    expect rebuild_around(() => empty("d"))
+      == stopped(1, "d {is_emptied}\nd couldn't be brought up to date")
+    expect run_command("log a b") == printed("1 \"x\"\n")
+  })
+}
+
+test "a rebuild that's overtaken doesn't replace its rival's new folder" with scenarios {
+  with_group(() => {
+    overtaken = rebuild_around(() => expect run_command("rebuild --into e a b") == votes_as("e", 3))
+    expect overtaken == stopped(2, "another process has rebuilt folder 3")
+    expect run_command("propose -c x a e") == printed("2 \"x\"\n")
   })
 }
 

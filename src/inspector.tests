@@ -1,6 +1,7 @@
 import server/scenarios { CommandResult, read_file, run_command, write_file }
 import ./helpers {
-  all_files, ballot_file, empty, files_in, is_emptied, printed, remove_all, stopped, with_group,
+  all_files, ballot_file, decided_in, empty, files_in, is_emptied, printed, remove_all, stopped,
+  with_group,
 }
 import ./seal { seal, unseal }
 
@@ -134,6 +135,17 @@ test "a replaced folder is told apart from its successor" with scenarios {
         Folder 2 is absent.
 
       """)
+  })
+}
+
+test "after a rebuild it judges the ballots by the new voters" with scenarios {
+  with_group(() => {
+    _ = run_command("propose -c x a b")
+    _ = run_command("rebuild --into new a b")
+    _ = run_command("propose -c y a new")
+    remove_all("/decided/3")
+    expect decided_in(run_command("inspect a new").stdout)
+      == "1 \"x\"\n2 rebuild of folder 3\n3 \"y\"\n"
   })
 }
 

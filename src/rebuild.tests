@@ -1,6 +1,6 @@
+import tasks
 import server/scenarios {
-  CommandResult, power_loss, read_file, run_command, set_disk_fault, start_command, wait_for,
-  write_file,
+  CommandResult, power_loss, read_file, run_command, set_disk_fault, start_command, write_file,
 }
 import ./helpers {
   all_files, empty, is_emptied, printed, records_of, stopped, with_group, with_tool,
@@ -91,7 +91,7 @@ test "a target that hangs isn't taken for a blank one" with scenarios {
 // Freezes a rebuild of the absent folder 3 into d as soon as d has its label, and runs `meanwhile`.
 fn rebuild_around(meanwhile: fn()) -> CommandResult {
   process = start_command("--timeout 1h rebuild --into d a b")
-  wait_for(1s, () => read_file("d/label") is not none)
+  while read_file("d/label") is none and process.exit_code() is none { _ = tasks.sleep(1ms) }
   process.signal(:stop)
   meanwhile()
   process.signal(:cont)

@@ -3,7 +3,7 @@ import server/scenarios {
   CommandResult, power_loss, read_file, run_command, set_disk_fault, start_command, write_file,
 }
 import ./helpers {
-  all_files, empty, is_emptied, printed, records_of, stopped, with_group, with_tool,
+  all_files, empty, is_emptied, printed, records_of, remove_all, stopped, with_group, with_tool,
 }
 
 fn votes_as(folder: Str, number: Int) -> CommandResult {
@@ -32,6 +32,32 @@ test "the list outlives all of the first folders" with scenarios {
 
     expect run_command("propose -c y a c") == printed("5 \"y\"\n")
     expect run_command("log a b").stdout.starts_with("1 \"x\"\n2 rebuild of folder 1\n")
+  })
+}
+
+// Decides "one" in a and b, and then puts b back as it was before, with its label.
+fn make_b_forget() {
+  _ = run_command("propose -c one a b")
+  remove_all("b/store-")
+}
+
+// README.md warns of this. If it ever becomes detectable, change the warning along with this test.
+test "a folder that forgets its files but keeps its label breaks agreement" with scenarios {
+  with_group(() => {
+    make_b_forget()
+    expect run_command("propose -c two b c") == printed("1 \"two\"\n")
+    expect run_command("log a b c") == stopped(1, "the records of position 1 contradict each other")
+  })
+}
+
+test "such a folder does no harm if it's emptied and rebuilt first" with scenarios {
+  with_group(() => {
+    make_b_forget()
+    empty("b")
+    expect run_command("propose -c two b c").exit_code == 1
+    expect run_command("rebuild --into b a c") == votes_as("b", 2)
+    expect run_command("propose -c two b c") == printed("3 \"two\"\n")
+    expect run_command("log b c") == printed("1 \"one\"\n2 rebuild of folder 2\n3 \"two\"\n")
   })
 }
 

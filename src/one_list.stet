@@ -69,7 +69,6 @@ pub proof fn lists_agree(events: Events, first: Decision, second: Decision) {
     voters_agree(events, slot, offer.slot)
   }
 
-  prove follows_rules(slot.voters, attempts)
   agreement.decisions_agree(slot.voters, attempts, one, other)
 }
 

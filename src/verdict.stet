@@ -101,12 +101,6 @@ pub fn judge(voters: [Id], replies: [Reply]) -> Verdict {
     invariant every earlier in slips[..index] { not is_confirmed(voters, replies, earlier) }
 
     entry = slip.offer else continue
-    spec found = witnesses(replies, slip)
-    proof count_same(
-      voters,
-      voter => has_replied(found, voter),
-      voter => is_witness(replies, voter, slip),
-    )
     if paxos.obstacle(voters, slip.ballot, witnesses(replies, slip)) is none {
       return :decided(slip.ballot, entry)
     }

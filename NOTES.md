@@ -4,8 +4,8 @@
 - **What about a folder that loses only some of its files?** The spec speaks of lost and emptied
   folders. One that keeps its label while ballot files silently vanish, or that's restored from an
   old copy, looks like a folder that was merely away, and would vote as if it had never seen them.
-  We assume that this doesn't happen. To empty a folder that's in use, remove `label` first, as
-  `rm -r FOLDER/*` does. Empty a restored folder and rebuild it.
+  That breaks rules 1 and 6. We assume that it doesn't happen, and README.md tells users how to
+  avoid it.
 - **May a rebuild take a number in the list?** We assume so. It's what keeps a rebuild safe beside
   frozen proposers and an old disk that turns up again. Commands are quoted, and rebuilds aren't.
 - **What if a majority of the folders are emptied?** We assume that the group is finished. The

@@ -45,6 +45,8 @@ pub type Group {
 
 // Reads the labels, and refuses folders of different groups, or two with the same id.
 pub fn Group.open(folders: [Folder], timeout: Duration) -> Group {
+  claim never uses files except [files.read, io.Folder.open_to_edit, io.Folder.sync]
+
   var group = Group { sites: folders.map(folder => Site { folder }), timeout }
   labels = group.ask_all(store => {
     store.sync()  // This run will build on what it finds, so that has to survive a power loss.
@@ -170,7 +172,7 @@ pub fn Group.read_decision(edit self, position: Position) -> Decision? {
 
 // Returns the folders that now hold the record.
 pub fn Group.record(edit self, decision: Decision) -> List<Size> {
-  // No record is ever copied into another group's folder.
+  // It writes only to folders that have this group's label.
   claim before Store.write_record(store, _) { store.label.founders == old @founders }
 
   @ask(store => store.write_record(decision)).map(answer => answer.site)

@@ -16,7 +16,15 @@ import ./store { Store }
 
 // No command gets round the functions that the claims are about.
 claim never uses entries.Slot.first except [Group.first_slot]
+
+claim never uses entries.Decision.confirmed except [
+  proposer.run_ballot,
+  history.look_closer,
+  inspector.Evidence.explain,
+]
+
 claim never uses seal.unseal except [store.read_label, Store.read_slip, Store.read_record]
+claim never uses Store.write_record except [Group.record]
 claim never uses Store.write_slip except [Store.exchange]
 claim never uses Store.exchange except [proposer.exchange]
 claim never uses proposer.exchange except [proposer.run_ballot]
@@ -80,6 +88,7 @@ fn with_group(files: [cli.File], timeout: Duration, work: fn(edit Group) fails F
 
 fn propose(edit group: Group, commands: [Text]) {
   // It prints only what was decided for its own commands, and has a line for each.
+  claim before Proposer.append(_, _, _, text) { commands.get(Proposer.append.calls.size) == text }
   claim before Console.print(line) {
     last Proposer.append returned decision and line == decision.line()
   }
@@ -98,6 +107,8 @@ fn propose(edit group: Group, commands: [Text]) {
 }
 
 fn print_log(edit group: Group) {
+  claim never uses files except [history.each_decision]
+
   open = history.each_decision(edit group, decision => Console.print(decision.line()))
   if open is some(position) { warn("position {position} has an offer, and is still open") }
 }

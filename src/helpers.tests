@@ -1,7 +1,10 @@
 // Helpers for the tests that run the real program on a simulated machine.
 import io
 import sim
-import server/scenarios { CommandResult, main_host, read_file, remove_file, run_command }
+import tasks
+import server/scenarios {
+  CommandResult, HostProcess, main_host, read_file, remove_file, run_command, start_command,
+}
 import ./main
 
 pub fn with_tool(scene: fn()) { scenarios.run(main.main, autostart: false, scene) }
@@ -77,3 +80,31 @@ pub fn freeze<T>(command: Str, step: Int, meanwhile: concurrent fn() -> T) -> (C
   if step == last_step { expect results.1 is none }
   results
 }
+
+pub fn finish(process: HostProcess) -> CommandResult {
+  exit_code = process.wait_for_exit(1m) else panic("the command never ended")
+  CommandResult { exit_code, stdout: process.stdout(), stderr: process.stderr() }
+}
+
+// The process is stopped meanwhile, so that it makes no progress while the disk does the move.
+fn move_under(process: HostProcess, from: Path, to: Path) {
+  process.signal(:stop)
+  move(from, to)
+  process.signal(:cont)
+}
+
+pub fn unplug_c(process: HostProcess, length: Duration) {
+  move_under(process, "c", "away")
+  _ = tasks.sleep(length)
+  move_under(process, "away", "c")
+}
+
+// Runs a command, and unplugs c for a moment once that has its first record.
+pub fn with_c_unplugged_briefly(command: Str) -> CommandResult {
+  process = start_command(command)
+  while records_of("c").is_empty() { _ = tasks.sleep(1ms) }
+  unplug_c(process, 50ms)
+  finish(process)
+}
+
+pub const was_away = "was away for part of this run"

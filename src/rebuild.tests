@@ -3,7 +3,8 @@ import server/scenarios {
   CommandResult, power_loss, read_file, run_command, set_disk_fault, start_command, write_file,
 }
 import ./helpers {
-  all_files, empty, is_emptied, printed, records_of, remove_all, stopped, with_group, with_tool,
+  all_files, empty, finish, is_emptied, printed, records_of, remove_all, stopped, was_away,
+  with_c_unplugged_briefly, with_group, with_tool,
 }
 
 fn votes_as(folder: Str, number: Int) -> CommandResult {
@@ -121,8 +122,7 @@ fn rebuild_around(meanwhile: fn()) -> CommandResult {
   process.signal(:stop)
   meanwhile()
   process.signal(:cont)
-  exit_code = process.wait_for_exit(1m) else panic("the rebuild never ended")
-  CommandResult { exit_code, stdout: process.stdout(), stderr: process.stderr() }
+  finish(process)
 }
 
 test "a target that fails before it's up to date gets no vote" with scenarios {
@@ -131,6 +131,17 @@ test "a target that fails before it's up to date gets no vote" with scenarios {
     expect rebuild_around(() => empty("d"))
       == stopped(1, "d {is_emptied}\nd couldn't be brought up to date")
     expect run_command("log a b") == printed("1 \"x\"\n")
+  })
+}
+
+test "a target that was unplugged during the copying gets no vote" with scenarios {
+  with_group(() => {
+    proposed = run_command("propose {"-c x ".repeat(10)} a b")
+    empty("c")
+    result = with_c_unplugged_briefly("rebuild --into c a b")
+    expect records_of("c").size < 10
+    expect result == stopped(1, "c {was_away}\nc couldn't be brought up to date")
+    expect run_command("log a b") == proposed
   })
 }
 

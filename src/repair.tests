@@ -1,7 +1,7 @@
 import server/scenarios { CommandResult, run_command, set_disk_fault, write_file }
 import ./helpers {
   all_files, empty, files_in, is_emptied, messages, printed, records_of, remove_all, stopped,
-  with_group, with_tool,
+  was_away, with_c_unplugged_briefly, with_group, with_tool,
 }
 
 const has_two = "Every folder is up to date, with 2 entries.\n"
@@ -67,5 +67,15 @@ test "repair leaves an emptied folder alone" with scenarios {
     expect run_command("repair a b c")
       == stopped(1, "c {is_emptied}\nnot every folder was repaired")
     expect records_of("c").is_empty()
+  })
+}
+
+test "a folder that was unplugged during a repair isn't called up to date" with scenarios {
+  with_group(() => {
+    _ = run_command("propose {"-c x ".repeat(10)} a b")
+    result = with_c_unplugged_briefly("repair a b c")
+    expect records_of("c").size < 10
+    expect (result.exit_code, result.stderr)
+      == (1, messages("c {was_away}\nnot every folder was repaired"))
   })
 }

@@ -1,7 +1,10 @@
-import server/scenarios { CommandResult, run_command, set_disk_fault, write_file }
+import tasks
+import server/scenarios {
+  CommandResult, HostProcess, run_command, set_disk_fault, start_command, write_file,
+}
 import ./helpers {
-  all_files, empty, files_in, is_emptied, messages, printed, records_of, remove_all, stopped,
-  was_away, with_c_unplugged_briefly, with_group, with_tool,
+  all_files, empty, files_in, finish, is_emptied, messages, move, printed, records_of, remove_all,
+  stopped, unplug_c, was_away, with_c_unplugged_briefly, with_group, with_tool,
 }
 
 const has_two = "Every folder is up to date, with 2 entries.\n"
@@ -74,6 +77,68 @@ test "a folder that was unplugged during a repair isn't called up to date" with 
   with_group(() => {
     _ = run_command("propose {"-c x ".repeat(10)} a b")
     result = with_c_unplugged_briefly("repair a b c")
+    expect records_of("c").size < 10
+    expect (result.exit_code, result.stderr)
+      == (1, messages("c {was_away}\nnot every folder was repaired"))
+  })
+}
+
+type Mishap = unplugged | hung
+
+fn Mishap.strike_c(self, process: HostProcess) {
+  match self {
+    :unplugged => unplug_c(process, 20ms)
+    :hung => {
+      // The run goes on without c, and asks it again once a hangs too.
+      set_disk_fault(:stalled("c"), optional: true)
+      _ = tasks.sleep(2s + 30ms)
+      set_disk_fault(:stalled("a"), optional: true)
+      _ = tasks.sleep(3s)
+      set_disk_fault(:ok)
+    }
+  }
+}
+
+test "whenever a folder drops out and comes back, success means that it has every record"
+    with scenarios {
+  set_time_limit(120s)
+  command = each("repair a b c", "rebuild --into c a b")
+  mishap = each(Mishap.all)
+  moment = 5ms * each(0..40)
+  with_group(() => {
+    _ = run_command("propose {"-c x ".repeat(6)} a b")
+    if command.starts_with("rebuild") { empty("c") }
+    process = start_command(command)
+    while files_in("c/label").is_empty() { _ = tasks.sleep(1ms) }
+    _ = tasks.sleep(moment)
+    mishap.strike_c(process)
+    result = finish(process)
+
+    // A rebuild gives no vote to a folder that lacks an earlier record, however it ends.
+    if run_command("log a b").stdout.contains("rebuild") {
+      expect records_of("c").starts_with(records_of("a")[..6])
+    }
+
+    if result.exit_code != 0 {
+      expect result.exit_code == 1 and result.stderr.contains("agree: c ")
+      expect run_command(command).exit_code == 0
+    }
+
+    expect records_of("c") == records_of("a")
+  })
+}
+
+test "a folder that takes another's place during a repair isn't called up to date" with scenarios {
+  with_tool(() => {
+    _ = run_command("init a b c d e")
+    _ = run_command("propose {"-c x ".repeat(10)} a b d")
+    process = start_command("repair a b c")
+    while records_of("c").size < 2 { _ = tasks.sleep(1ms) }
+    process.signal(:stop)
+    move("c", "away")
+    move("e", "c")
+    process.signal(:cont)
+    result = finish(process)
     expect records_of("c").size < 10
     expect (result.exit_code, result.stderr)
       == (1, messages("c {was_away}\nnot every folder was repaired"))

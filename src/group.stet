@@ -23,13 +23,29 @@ pub fn Folder.run<R: Owned>(
   }
 }
 
-// A folder, and how its visits went. An answer clears its trouble, apart from damage or an error,
-// which the user should still hear of. `silences` counts the timeouts in a row.
+// A folder, and how its visits went. One that has no trouble has done all that it was asked to.
 pub type Site {
   pub readonly folder: Folder,
   pub readonly label: Label? = none,
   pub readonly trouble: Trouble? = none,
-  silences: Int = 0,
+  lapse: Trouble? = none,  // Why it has missed some work. This stays even if it answers again.
+  silences: Int = 0,       // The number of timeouts in a row.
+}
+
+fn Site.note_answer(edit self, label: Label) {
+  // This isn't the folder that did the earlier work.
+  if @label is some(earlier) and earlier != label { @lapse = @lapse else :was_away }
+  @label = label
+  @trouble = @lapse
+  @silences = 0
+}
+
+fn Site.note_missed_work(edit self) {
+  match @trouble {
+    some(:not_a_voter) => {}  // A ballot isn't its work.
+    some(:damaged(_) | :failed(_)) => @lapse = @trouble
+    else => @lapse = @lapse else :was_away
+  }
 }
 
 // `site` is the folder's index in its Group, and `id` is from the label that it had at the time.
@@ -100,6 +116,10 @@ fn Group.ask_all<R: Owned>(
     answers.sort_by(answer => answer.site)
   }
 
+  for index, edit site in @sites {
+    if not answers.any(answer => answer.site == index) { site.note_missed_work() }
+  }
+
   answers
 }
 
@@ -118,9 +138,7 @@ fn Group.ask_sites<R: Owned>(
     match take visit {
       :answered(label, value) => {
         answers.push(Answer { site: index, id: label.id, value })
-        site.label = label
-        site.silences = 0
-        if site.trouble is not some(:damaged(_) | :failed(_)) { site.trouble = none }
+        site.note_answer(label)
       }
       :troubled(trouble) => {
         site.silences = if trouble is :silent { silences + 1 } else { 0 }
@@ -146,6 +164,13 @@ fn Group.visit<R: Owned>(
   }
 
   :answered(label, value)
+}
+
+// Forgets what the blank folders have missed. The caller then has to copy every record to them.
+pub fn Group.forget_blank_folders(edit self) {
+  for edit site in @sites {
+    if site.trouble is some(:missing | :unlabeled) { site = Site { folder: site.folder } }
+  }
 }
 
 pub fn Group.troubles(self) -> List<Text> {

@@ -45,10 +45,10 @@ pub fn remove_all(part: Str) {
   for path in files_in(part) { remove_file(path) }
 }
 
-// Returns the records in a folder, in order of their names.
+// Returns the records in a folder, in order of their names. A draft isn't one.
 pub fn records_of(folder: Str) -> List<Text?> {
   files_in("/decided/")
-    .filter(path => path.starts_with("{folder}/"))
+    .filter(path => path.starts_with("{folder}/") and not path.contains("/.draft-"))
     .sorted()
     .map(path => read_file(path))
 }

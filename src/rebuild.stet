@@ -42,7 +42,7 @@ fn id_of(group: Group, target: Size) -> Id? {
     some(:missing | :unlabeled) => none
     some(:damaged(_) | :foreign) =>
       fail Failure.refused("{site.folder.name} has to be emptied first")
-    some(:silent | :failed(_) | :not_a_voter) => fail unusable(group, target)
+    some(:silent | :was_away | :failed(_) | :not_a_voter) => fail unusable(group, target)
   }
 }
 
@@ -76,7 +76,10 @@ pub fn rebuild(edit group: Group, target: Size, asked: Number?) -> Number {
   number = lost_number(slot.voters, group.ask(_ => true).map(answer => answer.id), asked)
   lost = slot.voters[number - 1]
   id = known_id else label_anew(group, target)
-  if known_id is none { slot = repair.repair(edit group).next }
+  if known_id is none {
+    group.forget_blank_folders()
+    slot = repair.repair(edit group).next
+  }
 
   own: Entry = :rebuild(Rebuild { number, folder: id })
   var proposer = Proposer()

@@ -23,7 +23,7 @@ pub data Label { founders: Voters, id: Id }
 
 pub Label is Json { is_saved = true }
 
-// Why a folder gave no answer.
+// Why a folder gave no answer. `was_away` is for one that answers again.
 pub type Trouble =
   | missing
   | unlabeled
@@ -31,6 +31,7 @@ pub type Trouble =
   | not_a_voter
   | damaged(file: Text)
   | silent
+  | was_away
   | failed(Text)
 
 pub fn Trouble.describe(self) -> Text {
@@ -41,6 +42,7 @@ pub fn Trouble.describe(self) -> Text {
     :not_a_voter => "can't vote, since it has been replaced or its rebuild isn't finished"
     :damaged(file) => "has a damaged file, {file}"
     :silent => "didn't answer in time"
+    :was_away => "was away for part of this run"
     :failed(message) => "failed: {message}"
   }
 }

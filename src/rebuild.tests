@@ -3,8 +3,8 @@ import server/scenarios {
   CommandResult, power_loss, read_file, run_command, set_disk_fault, start_command, write_file,
 }
 import ./helpers {
-  all_files, empty, finish, is_emptied, printed, records_of, remove_all, stopped, was_away,
-  with_c_unplugged_briefly, with_group, with_tool,
+  all_files, empty, finish, is_emptied, messages, printed, records_of, remove_all, stopped,
+  was_away, with_c_unplugged_briefly, with_group, with_tool,
 }
 
 fn votes_as(folder: Str, number: Int) -> CommandResult {
@@ -69,6 +69,17 @@ test "a replaced folder that turns up again has no vote" with scenarios {
       c can't vote, since it has been replaced or its rebuild isn't finished
       position 2 needs 2 of its 3 folders; the proposal won't be decided
       """)
+  })
+}
+
+const cant_vote = "can't vote, since it has been replaced or its rebuild isn't finished"
+
+test "a folder that has no vote is named, even when the others are a majority" with scenarios {
+  with_group(() => {
+    _ = run_command("rebuild --into new a b")
+    expect run_command("propose -c x a b c")
+      == CommandResult { stdout: "2 \"x\"\n", stderr: messages("c {cant_vote}") }
+    expect run_command("repair a b c") == stopped(1, "c {cant_vote}\nnot every folder was repaired")
   })
 }
 

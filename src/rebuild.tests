@@ -164,6 +164,29 @@ test "a rebuild that's overtaken doesn't replace its rival's new folder" with sc
   })
 }
 
+test "wherever a rebuild is killed, propose and repair name just the folders that can't vote"
+    with scenarios {
+  set_time_limit(120s)
+  command = each("propose -c x", "repair")
+  moment = 10ms * each(0..=60)
+  with_group(() => {
+    process = start_command("rebuild --into new a b")
+    _ = tasks.sleep(moment)
+    if moment == 600ms { expect process.exit_code() == 0 }  // The moments cover the whole run.
+    process.signal(:kill)
+    _ = process.wait_for_exit(1m)
+    result = run_command("{command} a b c new")
+
+    // A folder has a vote if it makes a majority with a.
+    for folder in ["b", "c", "new"] {
+      has_vote = run_command("propose -c y a {folder}").exit_code == 0
+      expect result.stderr.contains("agree: {folder} ") == not has_vote
+    }
+
+    expect result.exit_code == if command == "repair" { 1 } else { 0 }
+  })
+}
+
 test "whatever interrupts a rebuild, running it again finishes it" with scenarios {
   set_time_limit(120s)
   with_group(() => {

@@ -33,7 +33,7 @@
 - `propose` spends up to one timeout on copying records to returning folders, and leaves the rest for
   later runs. Only `repair` and `rebuild` look for damaged records. Ballot files aren't copied.
 - `repair` also finishes a ballot that stopped after its offer. It exits with 1 if any folder that it
-  was given has failed.
+  was given has failed or can't vote. `propose` names such folders too.
 - Without a majority, `log` prints what it can and exits with 1, while `inspect` exits with 0. That
   fails only if no folder has a label, or if records contradict each other.
 - A damaged ballot file costs its folder the vote on that position alone. A folder with a damaged

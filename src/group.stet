@@ -173,6 +173,15 @@ pub fn Group.forget_blank_folders(edit self) {
   }
 }
 
+// Gives a trouble to each folder that answers, but has no vote at the slot where a run ends.
+pub fn Group.note_non_voters(edit self, slot: Slot) {
+  for edit site in @sites {
+    if site.trouble is none and site.label is some(label) and not slot.voters.has(label.id) {
+      site.trouble = :not_a_voter
+    }
+  }
+}
+
 pub fn Group.troubles(self) -> List<Text> {
   @sites.filter_map(site => "{site.folder.name} {(try site.trouble).describe()}")
 }

@@ -104,6 +104,8 @@ fn propose(edit group: Group, commands: [Text]) {
     Console.print(decision.line())
     slot = decision.next_slot()
   }
+
+  group.note_non_voters(slot)
 }
 
 fn print_log(edit group: Group) {
@@ -122,6 +124,7 @@ fn repair_all(edit group: Group) {
     }
   }
 
+  group.note_non_voters(done.next)
   if not group.troubles().is_empty() { fail Failure.unavailable("not every folder was repaired") }
   Console.print(
     "Every folder is up to date, with {(done.next.position - 1).with_noun("entry", "entries")}."

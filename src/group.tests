@@ -57,6 +57,20 @@ test "two groups aren't mixed by a run that began without any folder" with scena
   })
 }
 
+// Runs a command while b hangs for longer than one timeout, but not for two.
+fn with_b_slow_to_wake(command: Str) -> CommandResult {
+  set_disk_fault(:stalled("b"))
+  (result, _) = tasks.all(
+    () => run_command(command),
+    () => {
+      _ = tasks.sleep(3s)
+      set_disk_fault(:ok)
+    },
+  )
+
+  result
+}
+
 test "a folder that's needed gets a second chance, and no third" with scenarios {
   with_group(() => {
     set_disk_fault(:stalled("b"))
@@ -67,15 +81,15 @@ test "a folder that's needed gets a second chance, and no third" with scenarios 
       """)
     expect Clock.monotonic() - start < 5s
 
-    (result, _) = tasks.all(
-      () => run_command("propose -c y a b"),
-      () => {
-        _ = tasks.sleep(3s)
-        set_disk_fault(:ok)
-      },
-    )
+    expect with_b_slow_to_wake("propose -c y a b") == printed("1 \"y\"\n")
+  })
+}
 
-    expect result == printed("1 \"y\"\n")
+test "a replaced folder's answer doesn't cost a voter its second chance" with scenarios {
+  with_group(() => {
+    _ = run_command("rebuild --into new a b")
+    result = with_b_slow_to_wake("log a b c")
+    expect (result.exit_code, result.stdout) == (0, "1 rebuild of folder 3\n")
   })
 }
 

@@ -93,6 +93,34 @@ test "a replaced folder's answer doesn't cost a voter its second chance" with sc
   })
 }
 
+type Bystander = replaced | has_damaged_ballot
+
+test "no command gives up on a voter's first timeout because of a folder that can't vote"
+    with scenarios {
+  bystander = each(Bystander.all)
+  (command, expected) = each(
+    ("log", "1 "),
+    ("inspect", "which are a majority"),
+    ("propose -c y", " \"y\"\n"),
+    ("rebuild --into spare", "votes as folder 3"),
+  )
+
+  with_group(() => {
+    _ = run_command("propose -c x a b c")
+    match bystander {
+      :replaced => _ = run_command("rebuild --into new a b")
+      :has_damaged_ballot => {
+        // This is at the first open position. A rebuild wouldn't find a folder that's lost.
+        if command.starts_with("rebuild") { return }
+        write_file(ballot_file("c", "2-7.offer").replace("/ballots/1/", "/ballots/2/"), "junk")
+      }
+    }
+
+    result = with_b_slow_to_wake("{command} a b c")
+    expect result.exit_code == 0 and result.stdout.contains(expected)
+  })
+}
+
 test "a folder that has answered again is forgiven its timeout" with scenarios {
   with_group(() => {
     set_disk_fault(:stalled("b"))

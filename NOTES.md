@@ -27,7 +27,7 @@
   decided in order, and rivals' commands may come between them.
 - A proposer that's outbid pauses at random and tries again for as long as it has a majority.
 - A folder that times out is left out for the rest of the run. It gets one more try if too few others
-  answer.
+  answer, not counting those that can't vote.
 - A folder that misses any of a run's work counts as failed for that run, even if it comes back. So
   `repair` and `rebuild` don't call it up to date, and have to be run again.
 - `propose` spends up to one timeout on copying records to returning folders, and leaves the rest for

@@ -64,10 +64,13 @@ pub fn Group.open(folders: [Folder], timeout: Duration) -> Group {
   claim never uses files except [files.read, io.Folder.open_to_edit, io.Folder.sync]
 
   var group = Group { sites: folders.map(folder => Site { folder }), timeout }
-  labels = group.ask_all(store => {
-    store.sync()  // This run will build on what it finds, so that has to survive a power loss.
-    store.label
-  })
+  labels = group.ask_all(
+    answers => answers.size > folders.size / 2,
+    store => {
+      store.sync()  // This run will build on what it finds, so that has to survive a power loss.
+      store.label
+    },
+  )
 
   for index, answer in labels {
     for earlier in labels[..index] {
@@ -99,19 +102,30 @@ pub fn Group.ask<R: Owned>(
   edit self,
   work: concurrent fn(Store) -> R fails Trouble | io.Error,
 ) -> List<Answer<R>> {
+  size = @founders?.size else 0
+  @ask_until(answers => answers.size > size / 2, work)
+}
+
+// The same, where a majority of answers may not be enough, since not every folder's answer counts.
+pub fn Group.ask_until<R: Owned>(
+  edit self,
+  are_enough: fn([Answer<R>]) -> Bool,
+  work: concurrent fn(Store) -> R fails Trouble | io.Error,
+) -> List<Answer<R>> {
   // If no folder showed a label at the start, those that turn up later may be of several groups.
   if @founders is none { return [] }
-  @ask_all(work)
+  @ask_all(are_enough, work)
 }
 
 // A folder that has timed out is left alone, so that it delays a run only once. But if too few
 // answer it gets a second chance, since it may have been this process that was frozen.
 fn Group.ask_all<R: Owned>(
   edit self,
+  are_enough: fn([Answer<R>]) -> Bool,
   work: concurrent fn(Store) -> R fails Trouble | io.Error,
 ) -> List<Answer<R>> {
   var answers = @ask_sites(silences: 0, work)
-  if answers.size <= (@founders?.size else @sites.size) / 2 {
+  if not are_enough(answers) {
     answers.append(@ask_sites(silences: 1, work))
     answers.sort_by(answer => answer.site)
   }

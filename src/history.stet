@@ -61,6 +61,18 @@ pub fn replies_in(slot: Slot, sights: [Answer<Sight>]) -> List<Reply> {
     .map(sight => Reply { folder: sight.id, slips: sight.value.slips })
 }
 
+// Reads all that the folders have for a position. `slot` is none if its voters aren't known.
+pub fn observe(edit group: Group, position: Position, slot: Slot?) -> List<Answer<Sight>> {
+  group.ask_until(sights => can_tell(sights, slot), store => store.observe(position))
+}
+
+// True if there's a record to go by, or a majority's ballots.
+fn can_tell(sights: [Answer<Sight>], slot: Slot?) -> Bool {
+  if sights.any(sight => sight.value.record is :held(_)) { return true }
+  slot is some(known)
+    and paxos.is_majority(known.voters, paxos.folders_of(replies_in(known, sights)))
+}
+
 // `offered` means that a position is open, but has an offer that a ballot could finish.
 pub type Standing = decided(Decision) | offered | vacant
 
@@ -79,7 +91,7 @@ pub fn look_closer(edit group: Group, slot: Slot, frontier: Slot) -> Standing {
   }
 
   position = slot.position
-  sights = group.ask(store => store.observe(position))
+  sights = observe(edit group, position, slot)
   if agreed(sights.filter_map(sight => sight.value.record.decision())) is some(decision) {
     return :decided(decision)
   }

@@ -162,8 +162,7 @@ pub fn inspect(edit group: Group, print: fn(Str)) {
   last = group.last_records().first()?.slot.position else 0
   var position: Position = 1, is_contradictory = false
   loop {
-    at = position
-    sights = group.ask(store => store.observe(at))
+    sights = history.observe(edit group, position, slot)
     evidence = Evidence { position, sights, names: group.sites.map(site => site.folder.name) }
     (finding, reason) = evidence.explain(slot, last)
     print("Position {position} {finding.headline()}")

@@ -23,8 +23,8 @@
 7. The inspector never calls an entry decided if it could still change, and it changes no file.
 
 ## Other rules
-- A command is any text. Proposing the same text twice makes two entries. Repeated `-c` options are
-  decided in order, and rivals' commands may come between them.
+- A command is any UTF-8 text, and other bytes are refused. Proposing the same text twice makes two
+  entries. Repeated `-c` options are decided in order, and rivals' commands may come between them.
 - A proposer that's outbid pauses at random and tries again for as long as it has a majority.
 - A folder that times out is left out for the rest of the run. It gets one more try if too few others
   answer, not counting those that can't vote.

@@ -76,6 +76,14 @@ fn folder_of(file: cli.File) -> Folder {
   Folder { path: file.path(), name: printf.replace_control_chars(file.text()) }
 }
 
+// Undoes the escapes that the runtime puts in an argument, so that the list gets what was typed.
+fn exact_texts(arguments: [Text]) -> List<Text> {
+  List.filled_by(arguments.size, index => {
+    system.encode_file_name(arguments[index])?.into_text()
+      else fail Failure.refused("command {index + 1} isn't UTF-8 text")
+  })
+}
+
 fn warn(message: Str) { io.print_error("agree: {message}") }
 
 // Runs a command on the group, and then names the folders that have failed, however it ended.
@@ -146,8 +154,10 @@ fn run(options: Options) {
       setup.init(files.map(folder_of), options.timeout)
       Console.print("Made a group of {files.size.with_noun("folder", "folders")}.")
     }
-    :propose(files, proposal) =>
-      with_group(files, options.timeout, group => propose(edit group, proposal.commands))
+    :propose(files, proposal) => {
+      commands = exact_texts(proposal.commands)
+      with_group(files, options.timeout, group => propose(edit group, commands))
+    }
     :log(files) => with_group(files, options.timeout, group => print_log(edit group))
     :inspect(files) => {
       var group = Group.open(files.map(folder_of), options.timeout)

@@ -82,6 +82,20 @@ test "an offer in a majority is still open if a ballot above it is there, or may
   })
 }
 
+test "an offer that's in a majority isn't said to be missing from one" with scenarios {
+  with_group(() => {
+    ballot = decide_x()
+    remove_all("/decided/")
+    write_file(ballot_file("a", "2-7.offer"), "junk")
+    expect first_lines(4, "a b c") == """
+      Position 1 is open
+        The highest offer is "x", in ballot {ballot}, but it needs 2 of its 3 folders, and is in 1 of the 2 that can vote. A proposer that finds it will adopt it.
+        Ballot {ballot} was claimed in a, b.
+        Ballot {ballot} offered "x" in a, b.
+      """
+  })
+}
+
 test "it names damaged files, and goes on past a lost record" with scenarios {
   with_group(() => {
     ballot = decide_x()

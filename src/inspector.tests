@@ -96,6 +96,44 @@ test "an offer that's in a majority isn't said to be missing from one" with scen
   })
 }
 
+type Holding = unnamed | nothing | offer | offer_and_damage
+
+test "the numbers in a reason are those of the folders that can vote" with scenarios {
+  set_time_limit(120s)
+  folders = ["a", "b", "c"]
+  holdings = folders.map(_ => each(Holding.all))
+  if holdings.all(holding => holding is :unnamed) { return }
+  with_group(() => {
+    _ = run_command("propose -c x a b c")
+    remove_all("/decided/")
+    var named = List<Text>()
+    for index, folder in folders {
+      match holdings[index] {
+        :unnamed => continue
+        :nothing => remove_all(ballot_file(folder, ""))
+        :offer => {}
+        :offer_and_damage => write_file(ballot_file(folder, "2-7.offer"), "junk")
+      }
+
+      named.push(folder)
+    }
+
+    holders = holdings.count(holding => holding is :offer)
+    voting = holders + holdings.count(holding => holding is :nothing)
+    expected = if holders >= 2 {
+      "Position 1 is decided"
+    } else if voting < 2 {
+      "It needs 2 of its 3 folders, and {voting} can vote."
+    } else if holders == 0 {
+      "No ballot has begun in the {voting} folders that can vote"
+    } else {
+      "it needs 2 of its 3 folders, and is in {holders} of the {voting} that can vote."
+    }
+
+    expect first_lines(2, named.join(" ")).contains(expected)
+  })
+}
+
 test "it names damaged files, and goes on past a lost record" with scenarios {
   with_group(() => {
     ballot = decide_x()

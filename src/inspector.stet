@@ -4,7 +4,7 @@ import json
 import ./entries { Decision, Position, Slot }
 import ./group { Answer, Failure, Group }
 import ./history { replies_in }
-import ./paxos { Ballot, Slip }
+import ./paxos { Ballot, Reply, Slip }
 import ./store { Sight }
 import ./verdict { Doubt, Verdict }
 
@@ -59,15 +59,18 @@ fn Evidence.details(self) -> List<Text> {
   lines
 }
 
-fn explain_doubt(doubt: Doubt, slot: Slot, replies: Int) -> Text {
+fn explain_doubt(doubt: Doubt, slot: Slot, replies: [Reply]) -> Text {
+  voting = replies.size
   quorum = "{slot.quorum()} of its {slot.voters.size} folders"
   match doubt {
-    :too_few_folders => "It needs {quorum}, and {replies} can vote. The others may hold a decision."
-    :untouched =>
-      "No ballot has begun in the {replies} folders that can vote, which are a majority."
+    :too_few_folders => "It needs {quorum}, and {voting} can vote. The others may hold a decision."
+    :untouched => "No ballot has begun in the {voting} folders that can vote, which are a majority."
     :only_claimed =>
-      "No ballot has made an offer in the {replies} folders that can vote, which are a majority."
-    :minority(ballot, entry) => "The highest offer is {entry.describe()}, in ballot {ballot.name()}, but it isn't in {quorum}. A proposer that finds it will adopt it."
+      "No ballot has made an offer in the {voting} folders that can vote, which are a majority."
+    :minority(ballot, entry) => {
+      holders = verdict.witnesses(replies, Slip { ballot, offer: entry }).size
+      "The highest offer is {entry.describe()}, in ballot {ballot.name()}, but it needs {quorum}, and is in {holders} of the {voting} that can vote. A proposer that finds it will adopt it."
+    }
     :outbid(ballot, entry, rival) => "The highest offer is {entry.describe()}, in ballot {ballot.name()}, but ballot {rival.name()} has outbid it. A proposer that finds it will adopt it."
   }
 }
@@ -108,7 +111,7 @@ fn Evidence.explain(self, slot: Slot?, last: Int) -> (Finding, Text) {
       )
     }
     :open(_) if @position < last => (:lost, lost)
-    :open(doubt) => (:open, explain_doubt(doubt, known, replies.size))
+    :open(doubt) => (:open, explain_doubt(doubt, known, replies))
   }
 }
 

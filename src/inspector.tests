@@ -49,7 +49,7 @@ test "without records, it reasons from the ballots" with scenarios {
       """
     expect first_lines(2, "a c") == """
       Position 1 is open
-        The highest offer is "x", in ballot {ballot}, but it isn't in 2 of its 3 folders. A proposer that finds it will adopt it.
+        The highest offer is "x", in ballot {ballot}, but it needs 2 of its 3 folders, and is in 1 of the 2 that can vote. A proposer that finds it will adopt it.
       """
     expect first_lines(2, "a") == """
       Position 1 is open

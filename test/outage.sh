@@ -1,0 +1,13 @@
+#!/bin/sh
+# Runs the commands after a long outage, in which a proposer was retried 100,000 times with one
+# folder. Each try leaves a claim. A command gets 30 seconds, and should need about one.
+set -eu
+
+agree() { timeout 30 "$PROGRAM" --timeout 20s "$@"; }
+
+agree init a b c > /dev/null
+agree propose -c x a 2> /dev/null || [ $? = 1 ]
+(cd a/store-*/ballots/1 && seq -f '1-%.0f.claim' 2 100000 | xargs touch)
+
+agree inspect a b c > report
+[ "$(grep -c 'was claimed in a\.$' report)" = 100000 ]

@@ -11,3 +11,13 @@ agree propose -c x a 2> /dev/null || [ $? = 1 ]
 
 agree inspect a b c > report
 [ "$(grep -c 'was claimed in a\.$' report)" = 100000 ]
+[ "$(agree log a b c)" = '' ]
+[ "$(agree repair a b c)" = 'Every folder is up to date, with 0 entries.' ]
+[ "$(agree rebuild --into new a b)" = 'new is up to date, and votes as folder 3.' ]
+
+# The same claims again, now that position 1 has an offer and nothing but its ballots to go by.
+rm ./*/store-*/decided/1
+[ "$(agree log a b)" = '1 rebuild of folder 3' ]
+agree inspect a b > report
+grep -q '^Position 1 is decided' report
+[ "$(agree propose -c y a b)" = '2 "y"' ]

@@ -15,10 +15,6 @@ fn Evidence.folders_where(self, matches: fn(Answer<Sight>) -> Bool) -> Text {
   @sights.filter(matches).map(sight => @names[sight.site]).join(", ")
 }
 
-fn Evidence.holders_of(self, slip: Slip) -> Text {
-  @folders_where(sight => sight.value.slips.has(slip))
-}
-
 fn Evidence.recorders_of(self, decision: Decision) -> Text {
   @folders_where(sight => sight.value.record == :held(decision))
 }
@@ -35,15 +31,16 @@ fn Evidence.records(self) -> List<Decision> {
 
 // Returns a line for each slip, from the lowest ballot up, and for each damaged file.
 fn Evidence.details(self) -> List<Text> {
-  var slips = List<Slip>(), lines = List<Text>()
+  var holders = Map<Slip, List<Text>>(), lines = List<Text>()
   for sight in @sights {
-    for slip in sight.value.slips { slips.push_unique(slip) }
+    for slip in sight.value.slips { holders.get_or_insert(slip, []).push(@names[sight.site]) }
   }
 
+  var slips = holders.keys()
   slips.sort_by(slip => (slip.ballot.round, slip.ballot.proposer, slip.offer is not none))
   for slip in slips {
     action = if slip.offer is some(entry) { "offered {entry.describe()}" } else { "was claimed" }
-    lines.push("Ballot {slip.ballot.name()} {action} in {@holders_of(slip)}.")
+    lines.push("Ballot {slip.ballot.name()} {action} in {holders[slip].join(", ")}.")
   }
 
   for sight in @sights {

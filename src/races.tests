@@ -1,7 +1,7 @@
 // Several processes at once, while they freeze or die and the disk fails.
 import tasks
 import server/scenarios { CommandResult, run_command }
-import ./helpers { decided_in, empty, freeze, last_step, move, with_group }
+import ./helpers { decided_in, empty, freeze, last_step, move, printed, with_group }
 
 // Checks a proposal's result against the final list.
 fn check_proposal(list: Str, text: Str, result: CommandResult) {
@@ -131,6 +131,26 @@ test "a reader may be frozen while the list grows and the voters change" with sc
 
     shown = if command == "log" { frozen.stdout } else { decided_in(frozen.stdout) }
     expect shown.starts_with("1 \"x\"\n") and final_list("a b").starts_with(shown)
+  })
+}
+
+test "a reader that a proposal overtakes doesn't call its position open" with scenarios {
+  set_time_limit(120s)
+  step = each(1..=last_step)
+  with_group(() => {
+    (frozen, _) = freeze("log a c", step, () => run_command("propose -c x a b"))
+    expect frozen == printed("") or frozen == printed("1 \"x\"\n")
+  })
+}
+
+test "rivals that start together don't go on outbidding each other" with scenarios {
+  with_group(() => {
+    results = tasks.map_index(8, i => run_command("propose -c p{i} a b c"))
+    list = final_list()
+    for i, result in results {
+      expect result.exit_code == 0
+      check_proposal(list, "p{i}", result)
+    }
   })
 }
 

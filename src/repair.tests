@@ -104,13 +104,14 @@ test "whenever a folder drops out and comes back, success means that it has ever
   set_time_limit(120s)
   command = each("repair a b c", "rebuild --into c a b")
   mishap = each(Mishap.all)
-  moment = 5ms * each(0..40)
+  moment = 5ms * each(0..=100)
   with_group(() => {
     _ = run_command("propose {"-c x ".repeat(6)} a b")
     if command.starts_with("rebuild") { empty("c") }
     process = start_command(command)
     while files_in("c/label").is_empty() { _ = tasks.sleep(1ms) }
     _ = tasks.sleep(moment)
+    if moment == 500ms { expect process.exit_code() == 0 }  // The moments cover the whole run.
     mishap.strike_c(process)
     result = finish(process)
 

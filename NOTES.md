@@ -4,8 +4,13 @@
 - **What about a folder that loses only some of its files?** The spec speaks of lost and emptied
   folders. One that keeps its label while ballot files silently vanish, or that's restored from an
   old copy, looks like a folder that was merely away, and would vote as if it had never seen them.
-  That breaks rules 1 and 6. We assume that it doesn't happen, and README.md tells users how to
-  avoid it.
+  So does one that `rm -r b` is halfway through emptying. That breaks rules 1 and 6. We assume that
+  it doesn't happen, and README.md tells users how to avoid it. A marker file would catch some of
+  these, but not `rm -r b` or a copy.
+- **Must rivals get fair turns?** We assume not. A proposer's pause grows each time it's outbid, so
+  beside others that never stop, a single proposal can take most of a minute.
+- **Should `inspect` read a disk that can't be synced?** We assume not, to keep rule 7. So it shows
+  nothing from a failing disk that refuses syncs, even if its files can still be read.
 - **May a rebuild take a number in the list?** We assume so. It's what keeps a rebuild safe beside
   frozen proposers and an old disk that turns up again. Commands are quoted, and rebuilds aren't.
 - **What if a majority of the folders are emptied?** We assume that the group is finished. The

@@ -34,7 +34,7 @@
 - A folder that times out is left out for the rest of the run. It gets one more try if too few others
   answer, not counting those that can't vote.
 - A folder that misses any of a run's work counts as failed for that run, even if it comes back. So
-  `repair` and `rebuild` don't call it up to date, and have to be run again.
+  it isn't called up to date until `repair`, or its own `rebuild`, is run again.
 - `propose` spends up to one timeout on copying records to returning folders, and leaves the rest for
   later runs. Only `repair` and `rebuild` look for damaged records. Ballot files aren't copied.
 - `repair` also finishes a ballot that stopped after its offer. It exits with 1 if any folder that it

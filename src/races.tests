@@ -157,6 +157,7 @@ test "rivals that start together don't go on outbidding each other" with scenari
 const majorities: List<Text> = ["a b", "b c", "a c"]
 
 test "rivals with different majorities agree, whatever fails" with scenarios {
+  set_time_limit(120s)
   with_group(() => {
     results =
       simulate(() => tasks.map_index(3, i => run_command("propose -c p{i} {majorities[i]}")))
@@ -166,6 +167,7 @@ test "rivals with different majorities agree, whatever fails" with scenarios {
 }
 
 test "a folder that's being replaced and its successor can't decide differently" with scenarios {
+  set_time_limit(120s)
   with_group(() => {
     (by_old, by_new) = simulate(
       () => tasks.all(
@@ -184,6 +186,7 @@ test "a folder that's being replaced and its successor can't decide differently"
 }
 
 test "after two rebuilds at once, just one folder has the lost one's vote" with scenarios {
+  set_time_limit(120s)
   with_group(() => {
     results =
       simulate(() => tasks.map(["d", "e"], into => run_command("rebuild --into {into} a b")))

@@ -136,6 +136,13 @@ fn Store.damage(self, file: Str) -> Trouble { :damaged("{store_name(@label.id)}/
 // Writes the next contents of `path` to a hidden file, and returns its name. The library's own
 // saves lock their drafts, which a random name makes needless.
 fn write_draft(folder: io.Folder, path: Str, contents: Str) -> Text {
+  // The draft is durable, and has these contents.
+  claim if succeeds {
+    last io.Folder.stage(data: written, at: draft, durable: true) returned _
+      and written == contents.bytes
+      and draft == result
+  }
+
   draft = ".draft-{entries.new_id()}"
   folder.stage(path, contents, at: draft)
   draft
@@ -147,7 +154,15 @@ OfferFile is Json { is_saved = true }
 
 // A claim is an empty file, so that one listing shows them all however many rivals there are.
 fn Store.write_slip(self, position: Position, slip: Slip) {
-  // The file's name is synced after it's made.
+  // An offer is durable before it gets its name.
+  claim before io.Folder.rename_new(_, from) { last write_draft returned draft and draft == from }
+
+  // A claim's file is synced once it's made, and then the name of either file is.
+  claim if succeeds {
+    after io.Folder.create_new(_, path) returned _ { io.Folder.sync(_, path) returned _ }
+      and after io.Folder.create_new(_, path) failed _ { io.Folder.sync(_, path) returned _ }
+  }
+
   claim if succeeds {
     last io.Folder.sync(_, path) returned _ and path == "{position}"
   }
@@ -228,6 +243,9 @@ pub fn Store.read_record(self, position: Position) -> Record {
 
 // Makes the record durable. It replaces a damaged one, but never one that says something else.
 pub fn Store.write_record(self, decision: Decision) {
+  // The record is durable before it gets its name.
+  claim before io.Folder.rename(_, from) { last write_draft returned draft and draft == from }
+
   name = "{decision.slot.position}"
   match @read_record(decision.slot.position) {
     :held(held) if held == decision => @decided.sync()

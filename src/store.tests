@@ -82,6 +82,23 @@ test "an offer and a record survive a power loss" {
   expect observe(1) == Sight { record: :held(decision(1, "x")), slips: [offer], damaged: [] }
 }
 
+test "a power cut during a write leaves an offer or a record whole or absent" {
+  create("a", label)
+  offer = Slip { ..claim_by(8), offer: decision(1, "x").entry }
+  changes = each(0..=last_call)
+  Disk.power_loss_after = changes
+  {
+    _ = exchange(1, offer)
+    record(decision(1, "x"))
+  } catch io.Error(_) {
+    expect changes < last_call
+  }
+
+  Disk.restart(each(0..9))
+  sight = observe(1)
+  expect sight.damaged.is_empty() and sight.record is not :damaged
+}
+
 fn observe(position: Position) -> Sight { visit("a", store => store.observe(position)).1 }
 
 // Rivals that each add a claim just before one of the listings, and freeze before they sync it.

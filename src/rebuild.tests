@@ -23,6 +23,19 @@ test "a rebuilt folder has every record, and votes" with scenarios {
   })
 }
 
+test "a rebuild can be run again when the target is listed under another name" with scenarios {
+  with_group(() => {
+    _ = run_command("propose -c one a b")
+    empty("b")
+    for _ in 0..2 {
+      expect run_command("rebuild --into b/ a b c") == votes_as("b/", 2)
+    }
+
+    expect run_command("propose -c two a b ./b")
+      == stopped(2, "b and ./b are the same folder, or copies")
+  })
+}
+
 test "the list outlives all of the first folders" with scenarios {
   with_group(() => {
     _ = run_command("propose -c x a b")

@@ -1,6 +1,9 @@
+import file_details
+import io
 import tasks
 import server/scenarios {
-  CommandResult, power_loss, read_file, run_command, set_disk_fault, start_command, write_file,
+  CommandResult, main_host, power_loss, read_file, run_command, set_disk_fault, start_command,
+  write_file,
 }
 import ./helpers {
   all_files, empty, finish, is_emptied, messages, printed, records_of, remove_all, stopped,
@@ -33,6 +36,89 @@ test "a rebuild can be run again when the target is listed under another name" w
 
     expect run_command("propose -c two a b ./b")
       == stopped(2, "b and ./b are the same folder, or copies")
+  })
+}
+
+// Makes links, which give b more names.
+fn link_to_b() {
+  main_host().run_function(() => {
+    io.make_folders("deep/down")
+    file_details.make_symlink("b", "link")
+    file_details.make_symlink("..", "deep/up")
+    file_details.make_symlink("deep/down", "down")
+  })
+}
+
+const names_of_b: List<Text> = ["b", "b/", "./b", "b/.", "/here/b", "a/../b", "deep/up/b", "link"]
+
+type Target = voting | emptied | missing | damaged
+
+// Returns how two rebuilds in a row end, and the list after them.
+fn rebuild_twice(target: Target, arguments: Str) -> List<CommandResult> {
+  main_host().run_function(() => {
+    for name in io.list_names(".") { io.remove_tree("./{name}") }
+  })
+
+  _ = run_command("init a b c")
+  _ = run_command("propose -c one a b")
+  link_to_b()
+  match target {
+    :voting => {}
+    :emptied => empty("b")
+    :missing => main_host().run_function(() => io.remove_tree("b"))
+    :damaged => write_file("b/label", "junk")
+  }
+
+  [run_command("rebuild {arguments}"), run_command("rebuild {arguments}"), run_command("log a c")]
+}
+
+test "listing the target, under any name, changes nothing" with scenarios {
+  set_time_limit(120s)
+  target = each(Target.all)
+  into = each("b", "b/", "./b", "link")
+  listed = each(names_of_b)
+  others = each("a c", "a")
+  with_tool(() => {
+    expect rebuild_twice(target, "--into {into} {listed} {others} {listed}")
+      == rebuild_twice(target, "--into {into} {others}")
+  })
+}
+
+test "a name that only looks like the target's is another folder" with scenarios {
+  with_group(() => {
+    link_to_b()
+    listed = each("down/../b", "deep/b", "b/b", "bb")
+    if each(true, false) { main_host().run_function(() => io.remove_tree("b")) }
+    expect run_command("rebuild --into b a c {listed}")
+      == CommandResult { ..votes_as("b", 2), stderr: messages("{listed} is missing") }
+  })
+}
+
+test "a rebuild refuses a copy of a listed folder, and any other folder named twice"
+    with scenarios {
+  with_group(() => {
+    _ = run_command("propose -c one a b")
+    for path, contents in all_files() {
+      if path.strip_prefix("b/") is some(below) { write_file("x/{below}", contents) }
+    }
+
+    expect run_command("rebuild --into x a b c")
+      == stopped(2, "b and x are the same folder, or copies")
+    expect run_command("rebuild --into b/ a b x")
+      == stopped(2, "x and b/ are the same folder, or copies")
+    expect run_command("rebuild --into b/ a ./a b c")
+      == stopped(2, "a and ./a are the same folder, or copies")
+  })
+}
+
+test "a hung folder delays a rebuild by one timeout" with scenarios {
+  with_tool(() => {
+    _ = run_command("init a b c d e")
+    set_disk_fault(:stalled("e"))
+    start = Clock.monotonic()
+    expect run_command("--timeout 1m rebuild --into b/ a b c d e")
+      == CommandResult { ..votes_as("b/", 2), stderr: messages("e didn't answer in time") }
+    expect Clock.monotonic() - start < 70s
   })
 }
 
@@ -133,7 +219,7 @@ test "a damaged folder has to be emptied first" with scenarios {
 test "a target that hangs isn't taken for a blank one" with scenarios {
   with_group(() => {
     set_disk_fault(:stalled("c"))
-    expect run_command("rebuild --into c a b")
+    expect run_command("rebuild --into c {each("a b", "a b c")}")
       == stopped(1, "c didn't answer in time\nc couldn't be brought up to date")
     expect run_command("log a b") == printed("")
   })

@@ -48,6 +48,9 @@
 - Folders of different groups, or one folder under two names or as two copies, are refused.
   Another group's folder that turns up during a run is left out. A run that finds no label at its
   start uses no folder that turns up later.
+- `rebuild` answers as if its target weren't listed, under whatever name it is, even if it's yet to
+  be made. Messages spell it as `--into` did. But a listed name is still reported if it hangs, or
+  is a link that leads nowhere when the run ends.
 - `init` creates missing folders, and refuses any that has a label. If it's interrupted, rebuild the
   folders that it missed, or empty them all and start again.
 - Folders are numbered in the order that `init` was given them. `rebuild` replaces the one that's

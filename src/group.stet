@@ -48,6 +48,14 @@ fn Site.note_missed_work(edit self) {
   }
 }
 
+// A folder that hangs or fails here stays in the run, which names it. It isn't waited for twice.
+fn Site.is_same_folder(self, other: Site, timeout: Duration) -> Bool {
+  if @silences > 0 or other.silences > 0 { return false }
+  store.in_time(timeout, () => store.is_same_folder(@folder.path, other.folder.path)) catch _ {
+    false
+  }
+}
+
 // `site` is the folder's index in its Group, and `id` is from the label that it had at the time.
 pub data Answer<R> { site: Size, id: Id, value: R }
 
@@ -59,34 +67,48 @@ pub type Group {
   founders: Voters? = none,  // This stays none if `open` found no label.
 }
 
-// Reads the labels, and refuses folders of different groups, or two with the same id.
-pub fn Group.open(folders: [Folder], timeout: Duration) -> Group {
+// Reads the labels, and refuses folders of different groups, or two with the same id. A rebuild's
+// `target` comes last, and any other name for its directory is left out.
+pub fn Group.open(folders: [Folder], timeout: Duration, target: Folder? = none) -> Group {
   claim never uses files except [files.read, io.Folder.open_to_edit, io.Folder.sync]
 
-  var group = Group { sites: folders.map(folder => Site { folder }), timeout }
-  labels = group.ask_all(
-    answers => answers.size > folders.size / 2,
-    store => {
-      store.sync()  // This run will build on what it finds, so that has to survive a power loss.
-      store.label
-    },
-  )
+  var sites = folders.map(folder => Site { folder })
+  if target is some(folder) { sites.push(Site { folder }) }
+  size = sites.size
+  var group = Group { sites, timeout }
 
-  for index, answer in labels {
-    for earlier in labels[..index] {
-      both = "{group.name_of(earlier.site)} and {group.name_of(answer.site)}"
-      if earlier.value.founders != answer.value.founders {
+  // This run will build on what it finds, so that has to survive a power loss.
+  _ = group.ask_all(answers => answers.size > size / 2, store => store.sync())
+  if target is not none { group.drop_other_names_of_target() }
+
+  labeled = group.sites.filter_map(site => (copy site.folder.name, copy try site.label))
+  for index, (name, label) in labeled {
+    for (earlier_name, earlier) in labeled[..index] {
+      both = "{earlier_name} and {name}"
+      if earlier.founders != label.founders {
         fail Failure.refused("{both} belong to different groups")
       }
 
-      if earlier.id == answer.id {
+      if earlier.id == label.id {
         fail Failure.refused("{both} are the same folder, or copies")
       }
     }
   }
 
-  group.founders = labels.first()?.value.founders
+  group.founders = labeled.first()?.1.founders
   group
+}
+
+// This is only for a group that was opened with a target.
+pub fn Group.target(self) -> read Site { @sites[@sites.size - 1] }
+
+pub fn Group.drop_other_names_of_target(edit self) {
+  target = @target()
+  others = tasks.map(@sites[..@sites.size - 1], site => {
+    if site.is_same_folder(target, @timeout) { none } else { site }
+  })
+
+  @sites = others.filter_map(site => site) + [target]
 }
 
 pub fn Group.name_of(self, site: Size) -> Str { @sites[site].folder.name }

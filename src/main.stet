@@ -87,8 +87,13 @@ fn exact_texts(arguments: [Text]) -> List<Text> {
 fn warn(message: Str) { io.print_error("agree: {message}") }
 
 // Runs a command on the group, and then names the folders that have failed, however it ended.
-fn with_group(files: [cli.File], timeout: Duration, work: fn(edit Group) fails Failure) {
-  var group = Group.open(files.map(folder_of), timeout), failure: Failure? = none
+fn with_group(
+  files: [cli.File],
+  timeout: Duration,
+  target: Folder? = none,
+  work: fn(edit Group) fails Failure,
+) {
+  var group = Group.open(files.map(folder_of), timeout, target), failure: Failure? = none
   work(edit group) catch e { failure = e }
   for trouble in group.troubles() { warn(trouble) }
   if failure is some(e) { fail e }
@@ -140,11 +145,11 @@ fn repair_all(edit group: Group) {
 }
 
 fn rebuild_folder(files: [cli.File], request: Rebuild, timeout: Duration) {
-  // The target comes last, whether or not the usual list of folders has it too.
+  // The group drops the target's other names, but it can't compare folders that hang.
   others = files.filter(file => file.text() != request.into.text())
-  with_group(others + [request.into], timeout, group => {
-    number = rebuild.rebuild(edit group, others.size, request.number)
-    Console.print("{group.name_of(others.size)} is up to date, and votes as folder {number}.")
+  with_group(others, timeout, folder_of(request.into), group => {
+    number = rebuild.rebuild(edit group, request.number)
+    Console.print("{group.target().folder.name} is up to date, and votes as folder {number}.")
   })
 }
 

@@ -35,48 +35,49 @@ fn lost_number(voters: [Id], present: [Id], asked: Number?) -> Number {
 }
 
 // Returns the target's id, or none if it's blank.
-fn id_of(group: Group, target: Size) -> Id? {
-  site = group.sites[target]
+fn id_of(group: Group) -> Id? {
+  site = group.target()
   match site.trouble {
     none => site.label?.id
     some(:missing | :unlabeled) => none
     some(:damaged(_) | :foreign) =>
       fail Failure.refused("{site.folder.name} has to be emptied first")
-    some(:silent | :was_away | :failed(_) | :not_a_voter) => fail unusable(group, target)
+    some(:silent | :was_away | :failed(_) | :not_a_voter) => fail unusable(group)
   }
 }
 
-fn unusable(group: Group, target: Size) -> Failure {
-  :unavailable("{group.name_of(target)} couldn't be brought up to date")
+fn unusable(group: Group) -> Failure {
+  :unavailable("{group.target().folder.name} couldn't be brought up to date")
 }
 
-fn check_is_current(group: Group, target: Size) {
-  if group.sites[target].trouble is not none { fail unusable(group, target) }
+fn check_is_current(group: Group) {
+  if group.target().trouble is not none { fail unusable(group) }
 }
 
 // Labels a blank folder, and returns its id.
-fn label_anew(group: Group, target: Size) -> Id {
+fn label_anew(group: Group) -> Id {
   // The folder never gets an old id back. It gets one that has just been drawn at random.
   claim before store.create(_, label) { new_id returned label.id }
 
   label = Label { founders: group.first_slot().voters, id: new_id() }
-  folder = group.sites[target].folder
+  folder = group.target().folder
   folder.run(group.timeout, () => store.create(folder.path, label))
   label.id
 }
 
-// Makes the group's folder `target` a voter that holds every record, and returns its number. If
-// it's interrupted, running it again finishes the work.
-pub fn rebuild(edit group: Group, target: Size, asked: Number?) -> Number {
+// Makes the group's target a voter that holds every record, and returns its number. If it's
+// interrupted, running it again finishes the work.
+pub fn rebuild(edit group: Group, asked: Number?) -> Number {
   // Without a majority this fails, before the target has been given a label.
   var slot = repair.repair(edit group).next
-  known_id = id_of(group, target)
+  known_id = id_of(group)
   if known_id is some(id) and slot.number_of(id) is some(number) { return number }
 
   number = lost_number(slot.voters, group.ask(_ => true).map(answer => answer.id), asked)
   lost = slot.voters[number - 1]
-  id = known_id else label_anew(group, target)
+  id = known_id else label_anew(group)
   if known_id is none {
+    group.drop_other_names_of_target()  // A link that led nowhere may lead there now.
     group.forget_blank_folders()
     slot = repair.repair(edit group).next
   }
@@ -84,7 +85,7 @@ pub fn rebuild(edit group: Group, target: Size, asked: Number?) -> Number {
   own: Entry = :rebuild(Rebuild { number, folder: id })
   var proposer = Proposer()
   loop {
-    check_is_current(group, target)
+    check_is_current(group)
     if slot.number_of(id) is some(taken) { return taken }
     if slot.number_of(lost) != number {
       fail Failure.refused("another process has rebuilt folder {number}")

@@ -34,6 +34,7 @@ test "a rebuild can be run again when the target is listed under another name" w
       expect run_command("rebuild --into b/ a b c") == votes_as("b/", 2)
     }
 
+    expect run_command("rebuild --into b/ b ./b b a c") == votes_as("b/", 2)
     expect run_command("propose -c two a b ./b")
       == stopped(2, "b and ./b are the same folder, or copies")
   })
@@ -79,8 +80,16 @@ test "listing the target, under any name, changes nothing" with scenarios {
   listed = each(names_of_b)
   others = each("a c", "a")
   with_tool(() => {
-    expect rebuild_twice(target, "--into {into} {listed} {others} {listed}")
-      == rebuild_twice(target, "--into {into} {others}")
+    var expected = rebuild_twice(target, "--into {into} {others}")
+
+    // A link that leads nowhere is no name for b, unless the rebuild goes on to make b.
+    if target is :missing and (into == "link") != (listed == "link") {
+      for edit result in expected[..2] {
+        if result.exit_code != 0 { result.stderr.insert(0, messages("{listed} is missing")) }
+      }
+    }
+
+    expect rebuild_twice(target, "--into {into} {listed} {others}") == expected
   })
 }
 

@@ -81,6 +81,16 @@ pub fn is_blank(path: Path) -> Bool {
   not folder.exists(label_file)
 }
 
+// True if both paths lead to one directory, or will once it has been made.
+pub fn is_same_folder(first: Path, second: Path) -> Bool {
+  if io.exists(first) { return io.is_same_file(first, second) }
+
+  // This compares where their labels would go, since a missing path can't end in a dot.
+  one: Path = "{first}/{label_file}"
+  other: Path = "{second}/{label_file}"
+  io.is_within(one, other) and io.is_within(other, one)
+}
+
 // Fails if the folder has a label already. The label comes last, so a crash leaves the folder
 // blank.
 pub fn create(path: Path, label: Label) {

@@ -1,12 +1,10 @@
 # Notes
 
 ## Open questions
-- **What about a folder that loses only some of its files?** The spec speaks of lost and emptied
-  folders. One that keeps its label while ballot files silently vanish, or that's restored from an
-  old copy, looks like a folder that was merely away, and would vote as if it had never seen them.
-  So does one that `rm -r b` is halfway through emptying. That breaks rules 1 and 6. We assume that
-  it doesn't happen, and README.md tells users how to avoid it. A marker file would catch some of
-  these, but not `rm -r b` or a copy.
+- **Is a second removal part of the promise, after one that stopped partway?** We assume so only if
+  it takes the directories in the same order, as running the same command again does. Removals that
+  each stop early and start somewhere else can take any files at all, so they count as deleting by
+  hand.
 - **Must rivals get fair turns?** We assume not. A proposer's pause grows each time it's outbid, so
   beside others that never stop, a single proposal can take most of a minute.
 - **Should `inspect` read a disk that can't be synced?** We assume not, to keep rule 7. So it shows
@@ -18,7 +16,8 @@
   survives no loss.
 
 ## Rules that must always hold
-1. No two processes ever decide different commands for one position.
+1. No two processes ever decide different commands for one position, even while a newly labeled
+   folder is being emptied. README.md says which losses are outside this promise.
 2. A proposer adopts the highest-ballot value that it finds before offering its own.
 3. Without a majority of folders, nothing new is decided.
 4. An emptied folder can't vote until it's rebuilt.
@@ -43,6 +42,11 @@
   fails only if no folder has a label, or if records contradict each other.
 - A damaged ballot file costs its folder the vote on that position alone. A folder with a damaged
   label has to be emptied and rebuilt.
+- A folder that's partly emptied goes on voting until it loses its label, a marker or a directory of
+  the store. After that it's named as failed, and while it has a label, `rebuild` asks for it to be
+  emptied first.
+- An offer that a folder has just one copy of, after a kill or during a removal, is adopted like any
+  other. But `log` and `inspect` don't count that folder as holding it. Damage to either copy counts.
 - Every command syncs what it builds on, so a folder that can't be synced counts as failed, even for
   `log` and `inspect`.
 - Folders of different groups, or one folder under two names or as two copies, are refused.

@@ -74,7 +74,7 @@ pub fn Decision.confirmed(
   witnesses: [Reply],
 ) -> Decision {
   proved require paxos.is_clear(slot.voters, ballot, witnesses)
-  proved require every witness in witnesses { witness.slips.has(Slip { ballot, offer: entry }) }
+  proved require every witness in witnesses { witness.holds(Slip { ballot, offer: entry }) }
   claim result.slot == slot and result.entry == entry
 
   Decision { slot: copy slot, entry }

@@ -4,8 +4,8 @@ import server/scenarios {
   CommandResult, read_file, remove_file, run_command, set_disk_fault, wait_for, write_file,
 }
 import ./helpers {
-  all_files, ballot_file, files_in, freeze, last_step, messages, move, printed, records_of, stopped,
-  with_group,
+  all_files, ballot_file, files_in, freeze, last_step, messages, move, printed, records_of,
+  remove_ballots, stopped, with_group,
 }
 import ./seal { seal, unseal }
 
@@ -165,7 +165,8 @@ test "a folder that can't be synced counts as failed, even for a reader" with sc
 test "a damaged last record doesn't hide a gap before it" with scenarios {
   with_group(() => {
     _ = run_command("propose -c x -c y -c z a b")
-    for path in files_in("/decided/1") + files_in("/ballots/1/") { remove_file(path) }
+    for path in files_in("/decided/1") { remove_file(path) }
+    for folder in ["a", "b"] { remove_ballots(folder, 1) }
     for path in files_in("/decided/3") { write_file(path, "junk") }
     expect run_command("log a b") == stopped(1, "position 1 has lost its record")
     expect run_command("propose -c next a b") == printed("4 \"next\"\n")

@@ -4,6 +4,7 @@ import sim
 import tasks
 import server/scenarios {
   CommandResult, HostProcess, main_host, read_file, remove_file, run_command, start_command,
+  write_file,
 }
 import ./main
 
@@ -32,6 +33,12 @@ pub fn empty(folder: Str) {
   for path in all_files().keys().filter(path => path.starts_with("{folder}/")) { remove_file(path) }
 }
 
+pub fn copy_files(from: Str, to: Str) {
+  for path, contents in all_files() {
+    if path.strip_prefix("{from}/") is some(below) { write_file("{to}/{below}", contents) }
+  }
+}
+
 // Returns the paths that contain `part`.
 pub fn files_in(part: Str) -> List<Text> { all_files().keys().filter(path => path.contains(part)) }
 
@@ -43,6 +50,13 @@ pub fn all_files() -> Map<Text, List<u8>> {
 
 pub fn remove_all(part: Str) {
   for path in files_in(part) { remove_file(path) }
+}
+
+// Removes both copies of a folder's ballot files for a position.
+pub fn remove_ballots(folder: Str, position: Int) {
+  for path in files_in("/ballots/{position}/") + files_in("/mirror/{position}/") {
+    if path.starts_with("{folder}/") { remove_file(path) }
+  }
 }
 
 // Returns the records in a folder, in order of their names. A draft isn't one.

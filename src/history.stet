@@ -45,6 +45,7 @@ pub fn replies_in(slot: Slot, sights: [Answer<Sight>]) -> List<Reply> {
     slot.voters.has(reply.folder) and any sight in sights {
       sight.id == reply.folder
         and sight.value.slips == reply.slips
+        and sight.value.lone == reply.lone
         and sight.value.damaged.size == 0
     }
   }
@@ -52,13 +53,13 @@ pub fn replies_in(slot: Slot, sights: [Answer<Sight>]) -> List<Reply> {
   // Every other voter is heard.
   claim every sight in sights {
     if slot.voters.has(sight.id) and sight.value.damaged.size == 0 {
-      result.has(Reply { folder: sight.id, slips: sight.value.slips })
+      result.has(Reply { folder: sight.id, slips: sight.value.slips, lone: sight.value.lone })
     }
   }
 
   sights
     .filter(sight => slot.voters.has(sight.id) and sight.value.damaged.is_empty())
-    .map(sight => Reply { folder: sight.id, slips: sight.value.slips })
+    .map(sight => Reply { folder: sight.id, slips: sight.value.slips, lone: sight.value.lone })
 }
 
 // Reads all that the folders have for a position. `slot` is none if its voters aren't known.

@@ -33,7 +33,16 @@ fn Evidence.records(self) -> List<Decision> {
 fn Evidence.details(self) -> List<Text> {
   var holders = Map<Slip, List<Text>>(), lines = List<Text>()
   for sight in @sights {
-    for slip in sight.value.slips { holders.get_or_insert(slip, []).push(@names[sight.site]) }
+    for slip in sight.value.slips {
+      name = @names[sight.site]
+      holder = if sight.value.lone.has(slip) {
+        "{name} (one copy of two, which doesn't count)"
+      } else {
+        copy name
+      }
+
+      holders.get_or_insert(slip, []).push(holder)
+    }
   }
 
   var slips = holders.keys()

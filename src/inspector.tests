@@ -1,7 +1,7 @@
 import server/scenarios { CommandResult, read_file, run_command, write_file }
 import ./helpers {
-  all_files, ballot_file, decided_in, empty, files_in, is_emptied, printed, remove_all, stopped,
-  with_group,
+  all_files, ballot_file, decided_in, empty, files_in, is_emptied, printed, remove_all,
+  remove_ballots, stopped, with_group,
 }
 import ./seal { seal, unseal }
 
@@ -96,6 +96,23 @@ test "an offer that's in a majority isn't said to be missing from one" with scen
   })
 }
 
+test "an offer that a folder has just one copy of is shown, but doesn't count" with scenarios {
+  with_group(() => {
+    ballot = decide_x()
+    remove_all("/decided/")
+    remove_all(
+      ballot_file("b", "{ballot}.offer").replace("/ballots/", each("/ballots/", "/mirror/"))
+    )
+    expect first_lines(4, "a b") == """
+      Position 1 is open
+        The highest offer is "x", in ballot {ballot}, but it needs 2 of its 3 folders, and is in 1 of the 2 that can vote. A proposer that finds it will adopt it.
+        Ballot {ballot} was claimed in a, b.
+        Ballot {ballot} offered "x" in a, b (one copy of two, which doesn't count).
+      """
+    expect run_command("repair b c").stdout.starts_with("Settled 1 \"x\".\n")
+  })
+}
+
 type Holding = unnamed | nothing | offer | offer_and_damage
 
 test "the numbers in a reason are those of the folders that can vote" with scenarios {
@@ -110,7 +127,7 @@ test "the numbers in a reason are those of the folders that can vote" with scena
     for index, folder in folders {
       match holdings[index] {
         :unnamed => continue
-        :nothing => remove_all(ballot_file(folder, ""))
+        :nothing => remove_ballots(folder, 1)
         :offer => {}
         :offer_and_damage => write_file(ballot_file(folder, "2-7.offer"), "junk")
       }
@@ -153,7 +170,7 @@ test "it names damaged files, and goes on past a lost record" with scenarios {
 test "after a lost record it trusts no ballots, since the voters may have changed" with scenarios {
   with_group(() => {
     _ = run_command("propose -c x -c y -c z a b")
-    remove_all("/ballots/1/")
+    for folder in ["a", "b"] { remove_ballots(folder, 1) }
     remove_all("/decided/1")
     remove_all("/decided/2")
     report = run_command("inspect a b").stdout.lines().filter(line => line.starts_with("Position"))

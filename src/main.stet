@@ -23,9 +23,10 @@ claim never uses entries.Decision.confirmed except [
   inspector.Evidence.explain,
 ]
 
-claim never uses seal.unseal except [store.read_label, Store.read_slip, Store.read_record]
+claim never uses seal.unseal except [store.read_label, store.BallotBox.read_slip, Store.read_record]
 claim never uses Store.write_record except [Group.record]
-claim never uses Store.write_slip except [Store.exchange]
+claim never uses store.BallotBox.write_slip except [store.BallotBox.exchange]
+claim never uses store.BallotBox.exchange except [Store.exchange]
 claim never uses Store.exchange except [proposer.exchange]
 claim never uses proposer.exchange except [proposer.run_ballot]
 claim never uses proposer.run_ballot except [Proposer.settle]
@@ -37,7 +38,7 @@ claim never uses files except [
   io.Folder.sync,
   io.make_folders,
   store.create,
-  Store.write_slip,
+  store.BallotBox.write_slip,
   Store.write_record,
 ]
 

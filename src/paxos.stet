@@ -28,8 +28,12 @@ pub fn Ballot.from_name(name: Str) -> Ballot? {
 // What one ballot file says. A claim has no offer.
 pub data Slip { ballot: Ballot, offer: Entry? = none }
 
-// The slips that were read from one folder.
-pub data Reply { folder: Id, slips: List<Slip> }
+// The slips that were read from one folder. `lone` has the offers among them that a reader found
+// in only one of the folder's two boxes. A removal could take such an offer unnoticed, so it's
+// adopted like any other, but it confirms nothing.
+pub data Reply { folder: Id, slips: List<Slip>, lone: List<Slip> = [] }
+
+pub fn Reply.holds(self, slip: Slip) -> Bool { @slips.has(slip) and not @lone.has(slip) }
 
 // A folder counts once however often it replies, and one that isn't a voter doesn't count.
 pub fn is_majority(voters: [Id], folders: [Id]) -> Bool {

@@ -59,7 +59,7 @@ fn label_anew(group: Group) -> Id {
   // The folder never gets an old id back. It gets one that has just been drawn at random.
   claim before store.create(_, label) { new_id returned label.id }
 
-  label = Label { founders: group.first_slot().voters, id: new_id() }
+  label = Label { founders: group.first_slot().voters, id: new_id(), has_mirror: true }
   folder = group.target().folder
   folder.run(group.timeout, () => store.create(folder.path, label))
   label.id

@@ -6,7 +6,7 @@ import server/scenarios {
   write_file,
 }
 import ./helpers {
-  all_files, empty, finish, is_emptied, messages, printed, records_of, remove_all, stopped,
+  all_files, copy_files, empty, finish, is_emptied, messages, printed, records_of, stopped,
   was_away, with_c_unplugged_briefly, with_group, with_tool,
 }
 
@@ -107,10 +107,7 @@ test "a rebuild refuses a copy of a listed folder, and any other folder named tw
     with scenarios {
   with_group(() => {
     _ = run_command("propose -c one a b")
-    for path, contents in all_files() {
-      if path.strip_prefix("b/") is some(below) { write_file("x/{below}", contents) }
-    }
-
+    copy_files("b", "x")
     expect run_command("rebuild --into x a b c")
       == stopped(2, "b and x are the same folder, or copies")
     expect run_command("rebuild --into b/ a b x")
@@ -146,12 +143,14 @@ test "the list outlives all of the first folders" with scenarios {
 
 // Decides "one" in a and b, and then puts b back as it was before, with its label.
 fn make_b_forget() {
+  copy_files("b", "backup")
   _ = run_command("propose -c one a b")
-  remove_all("b/store-")
+  empty("b")
+  copy_files("backup", "b")
 }
 
 // README.md warns of this. If it ever becomes detectable, change the warning along with this test.
-test "a folder that forgets its files but keeps its label breaks agreement" with scenarios {
+test "a folder that's restored from a copy breaks agreement" with scenarios {
   with_group(() => {
     make_b_forget()
     expect run_command("propose -c two b c") == printed("1 \"two\"\n")

@@ -1,7 +1,10 @@
 // A folder that's being emptied, as by `rm -rf`, while the others go on.
 import io
-import server/scenarios { main_host, remove_file, run_command }
-import ./helpers { decided_in, empty, files_in, freeze, last_step, printed, remove_all, with_group }
+import server/scenarios { main_host, remove_file, run_command, write_file }
+import ./helpers {
+  copy_files, decided_in, empty, files_in, freeze, last_step, move, printed, remove_all, stopped,
+  with_group, with_tool,
+}
 
 // Decides "one" in a and b, as a proposer does that's killed before it writes any record.
 fn decide_one_without_records() {
@@ -49,7 +52,7 @@ test "at every point of any removal, a folder either remembers its votes or is n
     if is_rebuilt {
       _ = run_command("rebuild --into new a c")
       main_host().run_function(() => io.remove_tree("b"))
-      helpers.move("new", "b")
+      move("new", "b")
       list = "1 rebuild of folder 2\n"
     }
 
@@ -97,5 +100,43 @@ test "what a reader or a frozen proposer calls decided outlasts the start of a r
     list = run_command("log a b c")
     expect list.exit_code == 0
     for told in (meanwhile else []) + [frozen.stdout] { expect list.stdout.contains(told) }
+  })
+}
+
+// Writes a, b and c as the last release left them, with "one" decided in a and b, and no records.
+fn write_folders_without_mirrors() {
+  offer =
+    `{"position":1,"ballot":{"round":1,"proposer":7},"entry":{"command":{"id":5,"text":"one"}}}`
+  for (folder, id, checksum) in [
+    ("a", 11, "1c500034"),
+    ("b", 22, "353bedae"),
+    ("c", 33, "2de2b6d8"),
+  ] {
+    write_file("{folder}/label", "\{\"founders\":[11,22,33],\"id\":{id}}\n{checksum}\n")
+    for part in ["ballots", "decided"] { write_file("{folder}/store-{id}/{part}/.keep", "") }
+    if folder == "c" { continue }
+    write_file("{folder}/store-{id}/ballots/1/1-7.claim", "")
+    write_file("{folder}/store-{id}/ballots/1/1-7.offer", "{offer}\n9505af6a\n")
+  }
+}
+
+test "folders without mirrors still vote, also beside new ones" with scenarios {
+  with_tool(() => {
+    write_folders_without_mirrors()
+    expect run_command("log a b") == printed("1 \"one\"\n")
+    expect run_command("propose -c two b c") == printed("2 \"two\"\n")
+    expect run_command("rebuild --into ./d b c d")
+      == printed("./d is up to date, and votes as folder 1.\n")
+    expect run_command("propose -c three c d") == printed("4 \"three\"\n")
+    expect files_in("/mirror/").all(path => path.starts_with("d/"))
+  })
+}
+
+test "a copy of a folder without a mirror is refused" with scenarios {
+  with_tool(() => {
+    write_folders_without_mirrors()
+    copy_files("b", "x")
+    expect run_command("rebuild --into x a b c")
+      == stopped(2, "b and x are the same folder, or copies")
   })
 }

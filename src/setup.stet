@@ -32,7 +32,7 @@ pub fn init(folders: [Folder], timeout: Duration) {
 
   founders = new_voters(folders.size)
   for index, folder in folders {
-    label = Label { founders: copy founders, id: founders[index] }
+    label = Label { founders: copy founders, id: founders[index], has_mirror: true }
     folder.run(timeout, () => store.create(folder.path, label))
   }
 }

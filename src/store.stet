@@ -1,12 +1,17 @@
 // The files in one folder. No call here waits for a lock.
 //
 //     label                             the folder's group, and its own id
+//     store-ID/ballots/intact           an empty file that's made with the label, and never again
 //     store-ID/ballots/7/2-123.claim    proposer 123's claim for round 2 of position 7
 //     store-ID/ballots/7/2-123.offer    its offer in that round
+//     store-ID/mirror/...               a second box, with the same files as ballots/
 //     store-ID/decided/7                the record of position 7's decision
 //
 // A ballot file is written once, by its own proposer, and is never replaced or removed. Anybody who
 // knows a decision may write its record, and they all write the same bytes.
+//
+// A removal such as `rm -rf` finishes one box before it starts the other. So as long as both still
+// have `intact`, one of them has lost nothing. Nobody can tell which, so everybody uses both.
 //
 // An id is never used again once its label is lost. So what a slow process writes to an emptied
 // folder can't pass for the work of the folder that's rebuilt in its place.
@@ -18,8 +23,9 @@ import ./entries { Decision, Entry, Id, Position, Voters }
 import ./paxos { Ballot, Slip }
 import ./seal { seal, unseal }
 
-// A group is known by its founders, which are the folders that vote on position 1.
-pub data Label { founders: Voters, id: Id }
+// A group is known by its founders, which are the folders that vote on position 1. A folder that
+// an earlier release labeled has no mirror and no `intact`.
+pub data Label { founders: Voters, id: Id, has_mirror: Bool = false }
 
 pub Label is Json { is_saved = true }
 
@@ -48,8 +54,14 @@ pub fn Trouble.describe(self) -> Text {
 }
 
 const label_file = "label"
+const intact_file = "intact"
 
-fn store_name(id: Id) -> Text { "store-{id}" }
+// Returns the path of something in the store.
+fn Label.path_of(self, part: Str) -> Text { "store-{@id}/{part}" }
+
+fn Label.box_paths(self) -> List<Text> {
+  if @has_mirror { [@path_of("ballots"), @path_of("mirror")] } else { [@path_of("ballots")] }
+}
 
 // Does some work on a folder, and gives up if the folder hangs. A call that's abandoned may still
 // take effect later, which is harmless since no file ever changes its meaning.
@@ -94,26 +106,36 @@ pub fn is_same_folder(first: Path, second: Path) -> Bool {
 // Fails if the folder has a label already. The label comes last, so a crash leaves the folder
 // blank.
 pub fn create(path: Path, label: Label) {
+  proved require label.has_mirror
+
   folder = io.Folder.open_or_create(path)
-  store = store_name(label.id)
-  folder.make_folders("{store}/ballots")
-  folder.make_folders("{store}/decided")
-  folder.stage(label_file, seal(label), at: "{store}/{label_file}")
-  folder.rename_new("{store}/{label_file}", label_file)
+  for box in label.box_paths() {
+    folder.make_folders(box)
+    _ = folder.create_new("{box}/{intact_file}", replacing: none)
+    folder.sync_all(["{box}/{intact_file}", copy box])
+  }
+
+  folder.make_folders(label.path_of("decided"))
+  folder.stage(label_file, seal(label), at: label.path_of(label_file))
+  folder.rename_new(label.path_of(label_file), label_file)
 }
+
+// One copy of a folder's ballot files. `path` is for messages.
+program_only type BallotBox { path: Text, ballots: io.Folder }
 
 // A labeled folder, for the length of one visit.
 pub program_only type Store {
   pub readonly label: Label,
   top: io.Folder,
-  ballots: io.Folder,
+  boxes: List<BallotBox>,
   decided: io.Folder,
 }
 
-fn open_part(folder: io.Folder, label: Label, part: Str) -> io.Folder {
-  name = "{store_name(label.id)}/{part}"
-  folder.subfolder(name) catch io.Error { reason: :missing, .. } { fail Trouble.damaged(name) }
+fn open_part(folder: io.Folder, path: Str) -> io.Folder {
+  folder.subfolder(path) catch io.Error { reason: :missing, .. } { fail Trouble.damaged(path) }
 }
+
+fn BallotBox.damage(self, file: Str) -> Trouble { :damaged("{@path}/{file}") }
 
 // Does some work on a labeled folder, and returns its label and the work's result.
 pub fn visit<R: Owned>(path: Path, work: fn(Store) -> R fails Trouble | io.Error) -> (Label, R) {
@@ -124,13 +146,17 @@ pub fn visit<R: Owned>(path: Path, work: fn(Store) -> R fails Trouble | io.Error
 
   folder = open(path)
   label = read_label(folder)
-  ballots = open_part(folder, label, "ballots")
-  decided = open_part(folder, label, "decided")
-  store = Store { label, top: folder, ballots, decided }
+  boxes = label.box_paths().map(box => BallotBox { path: box, ballots: open_part(folder, box) })
+  decided = open_part(folder, label.path_of("decided"))
+  store = Store { label, top: folder, boxes, decided }
   value = work(store)
 
   // If the folder was emptied meanwhile, the work may have missed files that used to be there.
   if read_label(store.top) != label { fail Trouble.unlabeled }
+  for box in store.boxes {
+    if label.has_mirror and not box.ballots.exists(intact_file) { fail box.damage(intact_file) }
+  }
+
   (label, value)
 }
 
@@ -140,8 +166,6 @@ pub fn Store.sync(self) {
   @top.sync()
   @decided.sync()
 }
-
-fn Store.damage(self, file: Str) -> Trouble { :damaged("{store_name(@label.id)}/{file}") }
 
 // Writes the next contents of `path` to a hidden file, and returns its name. The library's own
 // saves lock their drafts, which a random name makes needless.
@@ -163,7 +187,7 @@ data OfferFile { position: Position, ballot: Ballot, entry: Entry }
 OfferFile is Json { is_saved = true }
 
 // A claim is an empty file, so that one listing shows them all however many rivals there are.
-fn Store.write_slip(self, position: Position, slip: Slip) {
+fn BallotBox.write_slip(self, position: Position, slip: Slip) {
   // An offer is durable before it gets its name.
   claim before io.Folder.rename_new(_, from) { last write_draft returned draft and draft == from }
 
@@ -196,13 +220,13 @@ fn Store.write_slip(self, position: Position, slip: Slip) {
   @ballots.sync("{position}")
 }
 
-fn Store.ballot_names(self, position: Position) -> List<Text> {
+fn BallotBox.ballot_names(self, position: Position) -> List<Text> {
   names = @ballots.list_names("{position}") catch io.Error { reason: :missing, .. } { return [] }
   names.filter(name => not name.starts_with("."))  // Hidden files belong to other tools.
 }
 
 // Returns none if the file is damaged.
-fn Store.read_slip(self, position: Position, name: Str) -> Slip? {
+fn BallotBox.read_slip(self, position: Position, name: Str) -> Slip? {
   (stem, kind) = name.cut('.')
   ballot = try Ballot.from_name(stem)
   if kind == "claim" { return Slip { ballot } }
@@ -213,24 +237,39 @@ fn Store.read_slip(self, position: Position, name: Str) -> Slip? {
   Slip { ballot, offer: file.entry }
 }
 
-// One phase of a ballot: makes the slip durable, and only then reads every slip for the position.
-pub fn Store.exchange(self, position: Position, slip: Slip) -> List<Slip> {
-  claim before Store.ballot_names(_, listed) { Store.write_slip(_, listed, slip) returned _ }
+// Makes the slip durable, and only then reads every slip for the position.
+fn BallotBox.exchange(self, position: Position, slip: Slip) -> List<Slip> {
+  claim before BallotBox.ballot_names(_, listed) {
+    BallotBox.write_slip(_, listed, slip) returned _
+  }
+
   claim if succeeds { result.has(slip) }
 
   // No file is passed over.
   claim if succeeds {
-    last Store.ballot_names(_, position) returned names and result.size == names.size
+    last BallotBox.ballot_names(_, position) returned names and result.size == names.size
   }
 
   @write_slip(position, slip)
   slips = @ballot_names(position).map(name => {
     // A damaged file may have been the highest ballot, so it costs the folder its vote here.
-    @read_slip(position, name) else fail @damage("ballots/{position}/{name}")
+    @read_slip(position, name) else fail @damage("{position}/{name}")
   })
 
-  if not slips.has(slip) { fail @damage("ballots/{position}") }
+  if not slips.has(slip) { fail @damage("{position}") }
   slips
+}
+
+// Returns the items of all the lists, each one once.
+fn union<T: Key + Copy + Owned>(lists: [List<T>]) -> List<T> {
+  var items = Set<T>()
+  for list in lists { items.extend(list) }
+  items.keys()
+}
+
+// One phase of a ballot: adds the slip to each box, and returns the slips that any of them showed.
+pub fn Store.exchange(self, position: Position, slip: Slip) -> List<Slip> {
+  union(@boxes.map(box => box.exchange(position, slip)))
 }
 
 // What a folder has for a position's decision.
@@ -259,7 +298,7 @@ pub fn Store.write_record(self, decision: Decision) {
   name = "{decision.slot.position}"
   match @read_record(decision.slot.position) {
     :held(held) if held == decision => @decided.sync()
-    :held(_) => fail @damage("decided/{name}")
+    :held(_) => fail Trouble.damaged(@label.path_of("decided/{name}"))
     :absent | :damaged => @decided.rename(write_draft(@decided, name, seal(decision)), name)
   }
 }
@@ -270,29 +309,35 @@ pub fn Store.recorded_positions(self) -> List<Position> {
 }
 
 // All that a folder has for a position. `damaged` names the ballot files that can't be read.
-pub data Sight { record: Record, slips: List<Slip>, damaged: List<Text> }
+// `lone` has those of the offers that are in one box and not in the other.
+pub data Sight { record: Record, slips: List<Slip>, damaged: List<Text>, lone: List<Slip> = [] }
+
+data BoxSight { slips: List<Slip>, damaged: List<Text> }
 
 // Returns a listing that began after every file in it was durable, or none if one came meanwhile.
-fn Store.durable_names(self, position: Position) -> List<Text>? {
+fn BallotBox.durable_names(self, position: Position) -> List<Text>? {
   // The same names were listed before a sync, and again after it.
-  claim before io.Folder.sync(_, path) { path == "{position}" and Store.ballot_names returned _ }
-  claim if succeeds and result is some(names) {
-    io.Folder.sync returned _
-      and every Store.ballot_names(_, at) returned listed { at == position and listed == names }
+  claim before io.Folder.sync(_, path) {
+    path == "{position}" and BallotBox.ballot_names returned _
   }
 
-  claim after io.Folder.sync returned _ { Store.ballot_names called }
+  claim if succeeds and result is some(names) {
+    io.Folder.sync returned _
+      and every BallotBox.ballot_names(_, at) returned listed { at == position and listed == names }
+  }
+
+  claim after io.Folder.sync returned _ { BallotBox.ballot_names called }
 
   names = @ballot_names(position)
   @ballots.sync("{position}")
   if @ballot_names(position) == names { names } else { none }
 }
 
-fn Store.read_sight(self, position: Position, names: [Text]) -> Sight {
+fn BallotBox.read_sight(self, position: Position, names: [Text]) -> BoxSight {
   // No file is passed over. Each is either a slip or damage.
   claim if succeeds {
     every name in names {
-      any Store.read_slip(_, at, file) returned slip {
+      any BallotBox.read_slip(_, at, file) returned slip {
         at == position
           and file == name
           and if slip is some(whole) { result.slips.has(whole) } else { result.damaged.has(name) }
@@ -300,7 +345,7 @@ fn Store.read_sight(self, position: Position, names: [Text]) -> Sight {
     }
   }
 
-  var sight = Sight { record: @read_record(position), slips: [], damaged: [] }
+  var sight = BoxSight { slips: [], damaged: [] }
   for name in names {
     if @read_slip(position, name) is some(slip) {
       sight.slips.push(slip)
@@ -312,15 +357,29 @@ fn Store.read_sight(self, position: Position, names: [Text]) -> Sight {
   sight
 }
 
-// Reads a position without changing it. The slips are as good as those that their proposers read,
-// since they come from a listing that began after every one of them was durable.
-pub fn Store.observe(self, position: Position) -> Sight {
+// The slips are as good as those that their proposers read, since they come from a listing that
+// began after every one of them was durable.
+fn BallotBox.observe(self, position: Position) -> BoxSight {
   claim if succeeds {
-    last Store.durable_names(_, position) returned some(names)
-      and Store.read_sight(_, position, names) returned result
+    last BallotBox.durable_names(_, position) returned some(names)
+      and BallotBox.read_sight(_, position, names) returned result
   }
 
   loop {
     if @durable_names(position) is some(names) { return @read_sight(position, names) }
+  }
+}
+
+// Reads a position without changing it.
+pub fn Store.observe(self, position: Position) -> Sight {
+  sights = @boxes.map(box => box.observe(position))
+  slips = union(sights.map(sight => sight.slips))
+  Sight {
+    record: @read_record(position),
+    slips,
+    damaged: union(sights.map(sight => sight.damaged)),
+    lone: slips.filter(
+      slip => slip.offer is not none and sights.any(sight => not sight.slips.has(slip))
+    ),
   }
 }

@@ -3,7 +3,7 @@ import ./entries { Command }
 
 with Fs, Disk, FileInfo, FileControl = FakeDisk.new()
 
-const label = Label { founders: [5, 6, 7], id: 5 }
+const label = Label { founders: [5, 6, 7], id: 5, has_mirror: true }
 
 fn claim_by(proposer: Id) -> Slip { Slip { ballot: Ballot { round: 1, proposer } } }
 
@@ -59,6 +59,23 @@ test "a visit is void if the folder is emptied and labeled anew during it" {
     io.remove("a/label")
     create("a", Label { ..label, id: 9 })
   }) fails Trouble.unlabeled
+}
+
+test "a visit is void if either box loses its marker during it" {
+  create("a", label)
+  marker = each("store-5/ballots/intact", "store-5/mirror/intact")
+  expect visit("a", store => store.top.remove(marker)) fails Trouble.damaged(marker)
+}
+
+test "a claim or a damaged file counts in whichever box it is" {
+  create("a", label)
+  box = each("ballots", "mirror")
+  Fs.files["a/store-5/{box}/1/1-9.claim"] = []
+  expect observe(1) == Sight { record: :absent, slips: [claim_by(9)], damaged: [] }
+  expect exchange(1, claim_by(8)).has(claim_by(9))
+  Fs.files["a/store-5/{box}/1/junk"] = []
+  expect observe(1).damaged == ["junk"]
+  expect exchange(1, claim_by(8)) fails Trouble.damaged("store-5/{box}/1/junk")
 }
 
 test "a record replaces a damaged one, but not a different one" {
@@ -196,25 +213,36 @@ test "a write is durable even if it builds on one that stopped halfway" {
 test "the files keep their form" {
   id = 954591150099161
   founders: Voters = [id, 418671214985007, 824194306528029]
+  voters = "[954591150099161,418671214985007,824194306528029]"
+  label_start = `{"founders":` + voters + `,"id":954591150099161`
+  var expected = List<(Text, Text)>()
+  has_mirror = each(false, true)
+  if has_mirror {
+    create("a", Label { founders, id, has_mirror })
+    expected.push(("a/label", label_start + `,"has_mirror":true}` + "\nd69eca44\n"))
+  } else {
+    for part in ["ballots", "decided"] { io.make_folders("a/store-{id}/{part}") }
+    expected.push(("a/label", label_start + "}\nd4f74f7d\n"))
+    io.save("a/label", expected[0].1)
+  }
+
   ballot = Ballot { round: 1, proposer: 703086539944079 }
   entry: Entry = :command(Command { id: 492115343787323, text: `open "valve"` })
-  create("a", Label { founders, id })
   _ = exchange(1, Slip { ballot })
   slips = exchange(1, Slip { ballot, offer: entry })
   witnesses = founders.map(folder => paxos.Reply { folder, slips })
   record(Decision.confirmed(entries.Slot.first(founders), ballot, entry, witnesses))
 
-  voters = "[954591150099161,418671214985007,824194306528029]"
   command = `{"command":{"id":492115343787323,"text":"open \"valve\""}}`
   offer = `{"position":1,"ballot":{"round":1,"proposer":703086539944079},"entry":` + command
-  expected: List<(Text, Text)> = [
-    ("a/label", `{"founders":` + voters + `,"id":954591150099161}` + "\nd4f74f7d\n"),
-    ("a/store-{id}/ballots/1/1-703086539944079.claim", ""),
-    ("a/store-{id}/ballots/1/1-703086539944079.offer", offer + "}\nbda1a035\n"),
-    (
-      "a/store-{id}/decided/1",
-      `{"slot":{"position":1,"voters":` + voters + `},"entry":` + command + "}\n7c25de5b\n",
-    ),
-  ]
-  expect Fs.files.map((path, contents) => (copy path, contents.utf8_lossy())).sorted() == expected
+  for box in ["ballots", "mirror"].first_items(if has_mirror { 2 } else { 1 }) {
+    if has_mirror { expected.push(("a/store-{id}/{box}/intact", "")) }
+    expected.push(("a/store-{id}/{box}/1/1-703086539944079.claim", ""))
+    expected.push(("a/store-{id}/{box}/1/1-703086539944079.offer", offer + "}\nbda1a035\n"))
+  }
+
+  decided = `{"slot":{"position":1,"voters":` + voters + `},"entry":` + command + "}\n7c25de5b\n"
+  expected.push(("a/store-{id}/decided/1", decided))
+  expect Fs.files.map((path, contents) => (copy path, contents.utf8_lossy())).sorted()
+    == expected.sorted()
 }

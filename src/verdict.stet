@@ -19,6 +19,7 @@ pub spec fn is_witness(replies: [Reply], folder: Id, slip: Slip) -> Bool {
   any reply in replies {
     reply.folder == folder
       and reply.slips.has(slip)
+      and not reply.lone.has(slip)
       and every other in reply.slips { not other.ballot.is_above(slip.ballot) }
   }
 }
@@ -61,7 +62,7 @@ spec fn is_highest_offer(replies: [Reply], ballot: Ballot, entry: Entry) -> Bool
 
 // Returns the replies that hold this slip and no higher ballot.
 pub fn witnesses(replies: [Reply], slip: Slip) -> List<Reply> {
-  claim every witness in result { replies.has(witness) and witness.slips.has(slip) }
+  claim every witness in result { replies.has(witness) and witness.holds(slip) }
   claim every witness in result {
     every other in witness.slips { not other.ballot.is_above(slip.ballot) }
   }
@@ -71,7 +72,7 @@ pub fn witnesses(replies: [Reply], slip: Slip) -> List<Reply> {
   }
 
   replies.filter(reply => {
-    reply.slips.has(slip) and reply.slips.all(other => not other.ballot.is_above(slip.ballot))
+    reply.holds(slip) and reply.slips.all(other => not other.ballot.is_above(slip.ballot))
   })
 }
 

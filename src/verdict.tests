@@ -15,6 +15,15 @@ test "an offer that a majority holds unchallenged is decided" {
   expect verdict_on([offered, overtaken, offered]) == :decided(low, entry)
 }
 
+test "a lone offer confirms nothing, and still counts as the highest" {
+  replies = [
+    Reply { folder: 0, slips: offered },
+    Reply { folder: 1, slips: offered, lone: offered[1..] },
+  ]
+  expect judge([0, 1, 2], replies) == :open(:minority(low, entry))
+  expect judge([1], replies[1..]) == :open(:minority(low, entry))
+}
+
 test "each open position has its reason" {
   expect verdict_on([]) == :open(:too_few_folders)
   expect verdict_on([offered]) == :open(:too_few_folders)

@@ -6,7 +6,6 @@ Then it checks what each of them was told against the final list. It runs in an 
 import json
 import os
 import random
-import shutil
 import signal
 import subprocess
 import time
@@ -15,6 +14,7 @@ PROGRAM = os.environ["PROGRAM"]
 FOLDERS = ["a", "b", "c", "d", "e"]
 PROPOSERS = 5
 DISASTERS = 30
+REMOVALS = ["rm -r {}/*", "rm -rf {}", "find {} -mindepth 1 -delete", "find {} -type f -delete"]
 
 
 def run(*arguments):
@@ -75,9 +75,8 @@ def strike(running):
         os.rename("away", folder)
     else:
         victim.process.send_signal(signal.SIGSTOP)
-        os.remove(f"{folder}/label")
-        for name in os.listdir(folder):
-            shutil.rmtree(f"{folder}/{name}", ignore_errors=True)  # A late write may get in its way.
+        removal = random.choice(REMOVALS).format(folder)
+        subprocess.run(removal, shell=True, stderr=subprocess.DEVNULL)  # A write may get in its way.
         run("rebuild", "--into", folder, *FOLDERS)
         victim.process.send_signal(signal.SIGCONT)
 

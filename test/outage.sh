@@ -7,7 +7,9 @@ agree() { timeout 30 "$PROGRAM" --timeout 20s "$@"; }
 
 agree init a b c > /dev/null
 agree propose -c x a 2> /dev/null || [ $? = 1 ]
-(cd a/store-*/ballots/1 && seq -f '1-%.0f.claim' 2 100000 | xargs touch)
+for box in ballots mirror; do
+  (cd a/store-*/$box/1 && seq -f '1-%.0f.claim' 2 100000 | xargs touch)
+done
 
 agree inspect a b c > report
 [ "$(grep -c 'was claimed in a\.$' report)" = 100000 ]

@@ -208,7 +208,9 @@ fn BallotBox.write_slip(self, position: Position, slip: Slip) {
   if slip.offer is some(entry) {
     path = "{stem}.offer"
     draft = write_draft(@ballots, path, seal(OfferFile { position, ballot: slip.ballot, entry }))
-    @ballots.rename_new(draft, path) catch io.Error { reason: :exists, .. } {
+
+    // The draft is durable already, and the new name is synced below.
+    @ballots.rename_new(draft, path, durable: false) catch io.Error { reason: :exists, .. } {
       @ballots.remove(draft)
     }
   } else {

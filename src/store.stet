@@ -264,6 +264,14 @@ fn BallotBox.exchange(self, position: Position, slip: Slip) -> List<Slip> {
 
 // Returns the items of all the lists, each one once.
 fn union<T: Key + Copy + Owned>(lists: [List<T>]) -> List<T> {
+  claim every list in lists {
+    every item in list { result.has(item) }
+  }
+
+  claim every item in result {
+    any list in lists { list.has(item) }
+  }
+
   var items = Set<T>()
   for list in lists { items.extend(list) }
   items.keys()
@@ -271,7 +279,27 @@ fn union<T: Key + Copy + Owned>(lists: [List<T>]) -> List<T> {
 
 // One phase of a ballot: adds the slip to each box, and returns the slips that any of them showed.
 pub fn Store.exchange(self, position: Position, slip: Slip) -> List<Slip> {
-  union(@boxes.map(box => box.exchange(position, slip)))
+  claim before BallotBox.exchange(_, at, written) { at == position and written == slip }
+  claim if succeeds {
+    every box in @boxes {
+      any BallotBox.exchange(used) returned slips {
+        used.path == box.path and every seen in slips { result.has(seen) }
+      }
+    }
+  }
+
+  var lists = List<List<Slip>>()
+  for index, box in @boxes {
+    invariant lists.size == index and every done in 0..index {
+      any BallotBox.exchange(used) returned slips {
+        used.path == @boxes[done].path and slips == lists[done]
+      }
+    }
+
+    lists.push(box.exchange(position, slip))
+  }
+
+  union(lists)
 }
 
 // What a folder has for a position's decision.
@@ -372,16 +400,38 @@ fn BallotBox.observe(self, position: Position) -> BoxSight {
   }
 }
 
+fn merge(record: Record, sights: [BoxSight]) -> Sight {
+  // It has all that each box showed, and no other slip.
+  claim every sight in sights {
+    every slip in sight.slips { result.slips.has(slip) }
+      and every name in sight.damaged { result.damaged.has(name) }
+  }
+
+  claim every slip in result.slips {
+    any sight in sights { sight.slips.has(slip) }
+  }
+
+  // An offer is lone exactly when some box lacks it.
+  claim every slip in result.slips {
+    result.lone.has(slip)
+      == (slip.offer is not none and any sight in sights { not sight.slips.has(slip) })
+  }
+
+  slips = union(sights.map(sight => sight.slips))
+  lone = slips.filter(slip => {
+    slip.offer is not none and sights.any(sight => not sight.slips.has(slip))
+  })
+
+  Sight { record, slips, damaged: union(sights.map(sight => sight.damaged)), lone }
+}
+
 // Reads a position without changing it.
 pub fn Store.observe(self, position: Position) -> Sight {
-  sights = @boxes.map(box => box.observe(position))
-  slips = union(sights.map(sight => sight.slips))
-  Sight {
-    record: @read_record(position),
-    slips,
-    damaged: union(sights.map(sight => sight.damaged)),
-    lone: slips.filter(
-      slip => slip.offer is not none and sights.any(sight => not sight.slips.has(slip))
-    ),
+  // Every box is read.
+  claim if succeeds {
+    last merge(_, sights) returned sight and sight == result and sights.size == @boxes.size
   }
+
+  sights = @boxes.map(box => box.observe(position))
+  merge(@read_record(position), sights)
 }

@@ -21,3 +21,27 @@ test "neither of two long runs shuts the other out" with scenarios {
     for positions in rivals { expect positions.count(position => position <= 40) >= 8 }
   })
 }
+
+// A command's turn comes before this many other entries have passed it.
+const most_passed = 12
+
+test "three rivals take turns, whenever they start and however long their runs are" with scenarios {
+  set_time_limit(120s)
+  run_lengths = each([1, 1, 1], [30, 30, 30], [1, 30, 30], [1, 1, 30], [5, 1, 30])
+  stagger = each(0ms, 7ms, 50ms, 130ms)
+  with_group(() => {
+    rivals = tasks.map_index(3, index => {
+      _ = tasks.sleep(stagger * index)
+      positions_won(30, run_lengths[index])
+    })
+
+    // All three were competing until the first of them had finished.
+    contested = rivals.filter_map(positions => positions.last()).min() else panic("there are three")
+    for positions in rivals {
+      expect 5 * positions.count(position => position <= contested) >= contested
+      for index, position in positions {
+        expect position - (positions.get(index - 1) else 0) - 1 <= most_passed
+      }
+    }
+  })
+}

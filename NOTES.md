@@ -5,8 +5,6 @@
   it takes the directories in the same order, as running the same command again does. Removals that
   each stop early and start somewhere else can take any files at all, so they count as deleting by
   hand.
-- **Must rivals get fair turns?** We assume not. A proposer's pause grows each time it's outbid, so
-  beside others that never stop, a single proposal can take most of a minute.
 - **Should `inspect` read a disk that can't be synced?** We assume not, to keep rule 7. So it shows
   nothing from a failing disk that refuses syncs, even if its files can still be read.
 - **May a rebuild take a number in the list?** We assume so. It's what keeps a rebuild safe beside
@@ -29,7 +27,10 @@
 ## Other rules
 - A command is any UTF-8 text, and other bytes are refused. Proposing the same text twice makes two
   entries. Repeated `-c` options are decided in order, and rivals' commands may come between them.
-- A proposer that's outbid pauses at random and tries again for as long as it has a majority.
+- A proposer that's outbid pauses at random and tries again for as long as it has a majority. Its
+  first round at a position is 1, plus the number of positions that it has lost in a row.
+- A run that has met a rival rests before each of its next three commands, for four times as long as
+  its last ballot took, and half a second at most. A run that's alone doesn't rest.
 - A folder that times out is left out for the rest of the run. It gets one more try if too few others
   answer, not counting those that can't vote.
 - A folder that misses any of a run's work counts as failed for that run, even if it comes back. So

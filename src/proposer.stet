@@ -4,6 +4,7 @@ import ./entries { Decision, Entry, Id, Slot, new_id }
 import ./group { Failure, Group, agreed }
 import ./paxos { Ballot, Reply, Round, Slip }
 import ./store { Store, Trouble }
+import ./turns { Turns }
 
 // A folder that has the decision's record gives that, and takes no more ballots.
 type Response = record(Decision) | slips(List<Slip>)
@@ -98,11 +99,7 @@ spec fn has_offered(entry: Entry?) -> Bool {
   any run_ballot returned :stopped(_, offered) { offered == entry }
 }
 
-const shortest_pause = 4ms
-
-// `pause` is the longest wait after being outbid. It doubles with each loss and halves with each
-// win, and it carries over to the next position, where the same rivals are likely to meet again.
-pub type Proposer { pause: Duration = shortest_pause }
+pub type Proposer { turns: Turns = Turns() }
 
 pub fn Proposer.new() -> Proposer { Proposer {} }
 
@@ -131,14 +128,17 @@ pub fn Proposer.settle(edit self, edit group: Group, slot: Slot, own: Entry?) ->
 
   // A new id keeps these ballots apart from all others, even those of this process.
   proposer = new_id()
-  var round: Round = 1, has_offered_own = false
+  var round: Round = @turns.first_round(), has_offered_own = false
   loop {
     invariant has_offered_own or own is none or not has_offered(own)
 
-    match run_ballot(edit group, slot, Ballot { round, proposer }, own) {
+    start = Clock.monotonic()
+    outcome = run_ballot(edit group, slot, Ballot { round, proposer }, own)
+    @turns.note_ballot(Clock.monotonic() - start)
+    match outcome {
       :decided(decision) => {
         _ = group.record(decision)  // The ballots hold the decision, even if this fails.
-        if decision.entry == own { @pause = max(@pause / 2, shortest_pause) }
+        @turns.note_decision(is_own: decision.entry == own)
         return decision
       }
       :vacant => return none
@@ -149,9 +149,7 @@ pub fn Proposer.settle(edit self, edit group: Group, slot: Slot, own: Entry?) ->
       }
     }
 
-    // A random pause lets one of the rivals finish. It never depends on what they do.
-    _ = tasks.sleep(@pause * Random.below(1000) / 1000)
-    @pause = min(@pause * 2, group.timeout * 2)
+    _ = tasks.sleep(@turns.take_pause(longest: group.timeout * 2))
   }
 }
 
@@ -199,6 +197,7 @@ pub fn Proposer.append(edit self, edit group: Group, start: Slot, text: Str) -> 
       and result.entry == own
   }
 
+  _ = tasks.sleep(@turns.take_rest())
   own: Entry = :command(entries.Command { id: new_id(), text })
   var slot = start
   loop {

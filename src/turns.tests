@@ -1,7 +1,7 @@
 // Rivals that never stop, and how they share the list.
 import tasks
-import server/scenarios { run_command }
-import ./helpers { with_group }
+import server/scenarios { run_command, start_command }
+import ./helpers { finish, with_group }
 
 // Proposes `count` commands, so many to a run, and returns their positions.
 fn positions_won(count: Int, run_length: Int) -> List<Int> {
@@ -44,4 +44,52 @@ test "three rivals take turns, whenever they start and however long their runs a
       }
     }
   })
+}
+
+test "a run goes back to its full speed once its rival is frozen" with scenarios {
+  set_time_limit(120s)
+  command = "propose {"-c x ".repeat(30)} a b c"
+  moment = 1s + 37ms * each(0..20)
+  with_group(() => {
+    start = Clock.monotonic()
+    _ = run_command(command)
+    alone = Clock.monotonic() - start
+
+    frozen = start_command(command)
+    running = start_command(command)
+    _ = tasks.sleep(moment)
+    frozen.signal(:stop)
+    expect running.wait_for_exit(alone + 2s) == 0
+    frozen.signal(:cont)
+    expect finish(frozen).exit_code == 0
+  })
+}
+
+test "a proposer that has met nobody lately doesn't rest" (ballot: Duration, was_outbid: Bool) {
+  var turns = Turns()
+  expect turns.take_rest() == 0s
+  turns.note_ballot(ballot)
+  if was_outbid { _ = turns.take_pause(longest: 1h) } else { turns.note_decision(is_own: false) }
+  for _ in 0..3 {
+    turns.note_decision(is_own: true)
+    expect 0s < turns.take_rest() <= 500ms
+  }
+
+  turns.note_decision(is_own: true)
+  expect turns.take_rest() == 0s
+}
+
+test "each lost position raises the first bid, and shortens the pause again" {
+  var turns = Turns()
+  for round in 1..=3 {
+    expect turns.first_round() == round
+    for limit in [4ms, 8ms, 16ms, 20ms] {
+      expect limit / 2 <= turns.take_pause(longest: 20ms) < limit
+    }
+
+    turns.note_decision(is_own: false)
+  }
+
+  turns.note_decision(is_own: true)
+  expect turns.first_round() == 1
 }

@@ -5,13 +5,6 @@
   it takes the directories in the same order, as running the same command again does. Removals that
   each stop early and start somewhere else can take any files at all, so they count as deleting by
   hand.
-- **Should `inspect` read a disk that can't be synced?** We assume not, to keep rule 7. So it shows
-  nothing from a failing disk that refuses syncs, even if its files can still be read.
-- **May a rebuild take a number in the list?** We assume so. It's what keeps a rebuild safe beside
-  frozen proposers and an old disk that turns up again. Commands are quoted, and rebuilds aren't.
-- **What if a majority of the folders are emptied?** We assume that the group is finished. The
-  survivors can be read, but nothing can be decided or rebuilt. So a group of one or two folders
-  survives no loss.
 
 ## Rules that must always hold
 1. No two processes ever decide different commands for one position, even while a newly labeled
@@ -23,6 +16,7 @@
    beyond a timeout.
 6. A command that was reported as decided is in the list exactly once, and stays at its position.
 7. The inspector never calls an entry decided if it could still change, and it changes no file.
+8. A reported decision survives a power cut.
 
 ## Other rules
 - A command is any UTF-8 text, and other bytes are refused. Proposing the same text twice makes two
@@ -49,7 +43,10 @@
 - An offer that a folder has just one copy of, after a kill or during a removal, is adopted like any
   other. But `log` and `inspect` don't count that folder as holding it. Damage to either copy counts.
 - Every command syncs what it builds on, so a folder that can't be synced counts as failed, even for
-  `log` and `inspect`.
+  `log` and `inspect`. They show nothing from it, even if its files can still be read.
+- A rebuild takes a number in the list. Commands are quoted there, and rebuilds aren't.
+- Once a majority of the folders are emptied, the group is finished. The survivors can be read, but
+  nothing can be decided or rebuilt. So a group of one or two folders survives no loss.
 - Folders of different groups, or one folder under two names or as two copies, are refused.
   Another group's folder that turns up during a run is left out. A run that finds no label at its
   start uses no folder that turns up later.

@@ -425,13 +425,31 @@ fn merge(record: Record, sights: [BoxSight]) -> Sight {
   Sight { record, slips, damaged: union(sights.map(sight => sight.damaged)), lone }
 }
 
+// The sights are those of the first few boxes.
+spec fn Store.has_observed(self, position: Position, sights: [BoxSight]) -> Bool {
+  every index, sight in sights {
+    any BallotBox.observe(box, at) returned seen {
+      box.path == @boxes.get(index)?.path and at == position and seen == sight
+    }
+  }
+}
+
 // Reads a position without changing it.
 pub fn Store.observe(self, position: Position) -> Sight {
-  // Every box is read.
+  // It merges what each box showed for this position.
   claim if succeeds {
-    last merge(_, sights) returned sight and sight == result and sights.size == @boxes.size
+    last merge(_, sights) returned sight
+      and sight == result
+      and @has_observed(position, sights)
+      and sights.size == @boxes.size
   }
 
-  sights = @boxes.map(box => box.observe(position))
+  var sights = List<BoxSight>()
+  for index, box in @boxes {
+    invariant sights.size == index and @has_observed(position, sights)
+
+    sights.push(box.observe(position))
+  }
+
   merge(@read_record(position), sights)
 }

@@ -5,6 +5,9 @@
   it takes the directories in the same order, as running the same command again does. Removals that
   each stop early and start somewhere else can take any files at all, so they count as deleting by
   hand.
+- **Must a rival with short runs get its fifth on a very long list?** We assume not. Each of its runs
+  lists every record, so rivals with long runs would have to slow down to match. README.md says
+  where its share falls short.
 
 ## Rules that must always hold
 1. No two processes ever decide different commands for one position, even while a newly labeled

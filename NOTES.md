@@ -5,8 +5,8 @@
   it takes the directories in the same order, as running the same command again does. Removals that
   each stop early and start somewhere else can take any files at all, so they count as deleting by
   hand.
-- **Must a rival with short runs get its fifth on a very long list?** We assume not. Each of its runs
-  lists every record, so rivals with long runs would have to slow down to match. README.md says
+- **Must a rival with short runs get its fifth on a very long list?** We assume not. Each of its
+  runs lists every record, so rivals with long runs would have to slow down to match. README.md says
   where its share falls short.
 
 ## Rules that must always hold
@@ -28,14 +28,14 @@
   first round at a position is 1, plus the number of positions that it has lost in a row.
 - A run that has met a rival rests before each of its next three commands, for four times as long as
   its last ballot took, and half a second at most. A run that's alone doesn't rest.
-- A folder that times out is left out for the rest of the run. It gets one more try if too few others
-  answer, not counting those that can't vote.
+- A folder that times out is left out for the rest of the run. It gets one more try if too few
+  others answer, not counting those that can't vote.
 - A folder that misses any of a run's work counts as failed for that run, even if it comes back. So
   it isn't called up to date until `repair`, or its own `rebuild`, is run again.
-- `propose` spends up to one timeout on copying records to returning folders, and leaves the rest for
-  later runs. Only `repair` and `rebuild` look for damaged records. Ballot files aren't copied.
-- `repair` also finishes a ballot that stopped after its offer. It exits with 1 if any folder that it
-  was given has failed or can't vote. `propose` names such folders too.
+- `propose` spends up to one timeout on copying records to returning folders, and leaves the rest
+  for later runs. Only `repair` and `rebuild` look for damaged records. Ballot files aren't copied.
+- `repair` also finishes a ballot that stopped after its offer. It exits with 1 if any folder that
+  it was given has failed or can't vote. `propose` names such folders too.
 - Without a majority, `log` prints what it can and exits with 1, while `inspect` exits with 0. That
   fails only if no folder has a label, or if records contradict each other.
 - A damaged ballot file costs its folder the vote on that position alone. A folder with a damaged
@@ -44,7 +44,8 @@
   the store. After that it's named as failed, and while it has a label, `rebuild` asks for it to be
   emptied first.
 - An offer that a folder has just one copy of, after a kill or during a removal, is adopted like any
-  other. But `log` and `inspect` don't count that folder as holding it. Damage to either copy counts.
+  other. But `log` and `inspect` don't count that folder as holding it. Damage to either copy
+  counts.
 - Every command syncs what it builds on, so a folder that can't be synced counts as failed, even for
   `log` and `inspect`. They show nothing from it, even if its files can still be read.
 - A rebuild takes a number in the list. Commands are quoted there, and rebuilds aren't.

@@ -1,13 +1,8 @@
 # Notes
 
 ## Open questions
-- **Is a second removal part of the promise, after one that stopped partway?** We assume so only if
-  it takes the directories in the same order, as running the same command again does. Removals that
-  each stop early and start somewhere else can take any files at all, so they count as deleting by
-  hand.
-- **Must a rival with short runs get its fifth on a very long list?** We assume not. Each of its
-  runs lists every record, so rivals with long runs would have to slow down to match. README.md says
-  where its share falls short.
+- **What does `find` say of an offer that it sees without a majority?** We assume 1 and not 3, since
+  those folders can't tell that the list ends there.
 
 ## Rules that must always hold
 1. No two processes ever decide different commands for one position, even while a newly labeled
@@ -15,15 +10,29 @@
 2. A proposer adopts the highest-ballot value that it finds before offering its own.
 3. Without a majority of folders, nothing new is decided.
 4. An emptied folder can't vote until it's rebuilt.
-5. A frozen process never holds up the others, and nor does a minority of lost or hung folders,
-   beyond a timeout.
+5. A frozen process never holds up the others, even one with the same key. Nor does a minority of
+   lost or hung folders, beyond a timeout.
 6. A command that was reported as decided is in the list exactly once, and stays at its position.
 7. The inspector never calls an entry decided if it could still change, and it changes no file.
 8. A reported decision survives a power cut.
+9. No two entries have the same key, whatever is raced, frozen, killed, being emptied or rebuilt. So
+   a cancelled command is never decided.
+10. Whoever is told a key's entry is told the same one, even after a power cut.
+11. `find` changes no file, and never exits with 4 for a key that was decided before it began.
+12. An earlier release may refuse a list that has keys, but never alters its entries.
 
 ## Other rules
-- A command is any UTF-8 text, and other bytes are refused. Proposing the same text twice makes two
-  entries. Repeated `-c` options are decided in order, and rivals' commands may come between them.
+- A command is any UTF-8 text, and other bytes are refused. Proposing the same text twice without a
+  key makes two entries. Repeated `-c` options are decided in order, and rivals' commands may come
+  between them. A key that has its entry already keeps that position, whatever its place in the run.
+- Tries with one key and text are one proposal. So a try that passes on another's offer of it, and
+  then loses its majority, exits with 3.
+- `propose`, `cancel` and `find` look for a key beyond a lost record too, where `log` stops. The
+  first two recover that record from the ballots if a majority can, as `repair` does. A damaged
+  record that no ballot explains counts as lost, even at the end of the list.
+- `find` exits with 3 for any offer of its key at the open position, even an outbid one or a cancel.
+  If the open offers have other keys, it exits with 4 only if a majority show no offer at the next
+  position, and else with 1. With 3 and 4, standard error names only the folders that failed.
 - A proposer that's outbid pauses at random and tries again for as long as it has a majority. Its
   first round at a position is 1, plus the number of positions that it has lost in a row.
 - A run that has met a rival rests before each of its next three commands, for four times as long as

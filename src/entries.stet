@@ -35,9 +35,33 @@ pub type Number = Int where it >= 1
 // From the next position on, `folder` votes in place of the voter that has this number.
 pub data Rebuild is Json { number: Number, folder: Id }
 
-pub type Entry = command(Command) | rebuild(Rebuild)
+// A caller's name for a command. No two entries have the same one.
+pub type CommandKey = Text
+  where 1 <= it.size <= 64 and it.bytes.all(byte => is_key_byte(byte)),
+    "must be 1 to 64 ASCII letters, digits or ._:-"
+
+fn is_key_byte(byte: u8) -> Bool {
+  byte is 'a'..='z' | 'A'..='Z' | '0'..='9' | '.' | '_' | ':' | '-'
+}
+
+// It needs no id, since all tries with one key and text are the same proposal.
+pub data Keyed is Json { key: CommandKey, text: Text }
+
+pub data Cancel is Json { key: CommandKey }
+
+// A key isn't a field of Command, because an earlier release would drop that from the entries that
+// it copies or adopts. It takes a case that it doesn't know for damage, and leaves it alone.
+pub type Entry = command(Command) | rebuild(Rebuild) | keyed(Keyed) | cancel(Cancel)
 
 pub Entry is Json
+
+pub fn Entry.key(self) -> CommandKey? {
+  match self {
+    :keyed(command) => command.key
+    :cancel(cancel) => cancel.key
+    :command(_) | :rebuild(_) => none
+  }
+}
 
 // A place in the list, and the folders that vote on it.
 pub type Slot { pub readonly position: Position, pub readonly voters: Voters }
@@ -120,6 +144,8 @@ pub fn Entry.describe(self) -> Text {
   match self {
     :command(command) => json.quote(command.text)
     :rebuild(rebuild) => "rebuild of folder {rebuild.number}"
+    :keyed(command) => "{json.quote(command.text)} key {command.key}"
+    :cancel(cancel) => "cancel of key {cancel.key}"
   }
 }
 

@@ -36,9 +36,7 @@ pub type Number = Int where it >= 1
 pub data Rebuild is Json { number: Number, folder: Id }
 
 // A caller's name for a command. No two entries have the same one.
-pub type CommandKey = Text
-  where 1 <= it.size <= 64 and it.bytes.all(byte => is_key_byte(byte)),
-    "must be 1 to 64 ASCII letters, digits or ._:-"
+pub type CommandKey = Text where 1 <= it.size <= 64 and it.bytes.all(byte => is_key_byte(byte))
 
 fn is_key_byte(byte: u8) -> Bool {
   byte is 'a'..='z' | 'A'..='Z' | '0'..='9' | '.' | '_' | ':' | '-'

@@ -8,6 +8,7 @@ pub type Failure =
   | refused(Text)      // The folders that were named don't suit the command.
   | unavailable(Text)  // Too many of them have failed.
   | in_doubt(Text)     // The same, but an entry was offered, and may yet be decided.
+  | key_taken(Text)    // A command's key belongs to another entry.
 
 // `name` is the path as it's shown in messages.
 pub data Folder { path: Path, name: Text }

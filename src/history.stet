@@ -111,7 +111,7 @@ pub fn look_closer(edit group: Group, slot: Slot, frontier: Slot) -> Standing {
   }
 }
 
-fn lost_record(position: Position) -> Failure {
+pub fn lost_record(position: Position) -> Failure {
   :unavailable("position {position} has lost its record")
 }
 

@@ -3,10 +3,11 @@ import cli
 import io
 import printf
 import system
-import ./entries
+import ./entries { CommandKey, Entry, Keyed }
 import ./group { Failure, Folder, Group }
 import ./history
 import ./inspector
+import ./lookup
 import ./proposer { Proposer }
 import ./rebuild
 import ./repair
@@ -57,7 +58,8 @@ type Action =
   | rebuild(folders: Folders, Rebuild)  // put a blank folder in a lost one's place
 
 data Propose {
-  commands: Commands,  // the command to add; repeat it to add several in order
+  commands: Commands,       // the command to add; repeat it to add several in order
+  keys: List<cli.AnyText>,  // a key for each command, so that it's added only once
 }
 
 data Rebuild {
@@ -70,7 +72,7 @@ type Folders = List<cli.File> where it.size > 0
 type Timeout = Duration where it > 0s, "must be more than 0s"
 
 Options is cli.Cli { timeout as "-t --timeout DURATION", action as "COMMAND" }
-Propose is cli.Cli { commands as "-c --command TEXT" }
+Propose is cli.Cli { commands as "-c --command TEXT", keys as "-k --key KEY" }
 Rebuild is cli.Cli { into as "--into FOLDER", number as "--number N" }
 
 fn folder_of(file: cli.File) -> Folder {
@@ -83,6 +85,26 @@ fn exact_texts(arguments: [Text]) -> List<Text> {
     system.encode_file_name(arguments[index])?.into_text()
       else fail Failure.refused("command {index + 1} isn't UTF-8 text")
   })
+}
+
+fn key_of(argument: cli.AnyText) -> CommandKey {
+  CommandKey.of(argument.text())
+    else fail Failure.refused("a key has to be 1 to 64 ASCII letters, digits or ._:-")
+}
+
+fn pair_keys(keys: [cli.AnyText], texts: [Text]) -> List<Keyed> {
+  if keys.size != texts.size {
+    fail Failure.refused("give one key for each command, or none")
+  }
+
+  commands = List.filled_by(keys.size, i => Keyed { key: key_of(keys[i]), text: texts[i] })
+  var seen = Set<CommandKey>()
+  for command in commands {
+    if seen.has(command.key) { fail Failure.refused("key {command.key} is given twice") }
+    seen.add(command.key)
+  }
+
+  commands
 }
 
 fn warn(message: Str) { io.print_error("agree: {message}") }
@@ -100,6 +122,10 @@ fn with_group(
   if failure is some(e) { fail e }
 }
 
+fn catch_up(edit group: Group) {
+  if not repair.catch_up(edit group) { warn("some folders are still behind, so run repair") }
+}
+
 fn propose(edit group: Group, commands: [Text]) {
   // It prints only what was decided for its own commands, and has a line for each.
   claim before Proposer.append(_, _, _, text) { commands.get(Proposer.append.calls.size) == text }
@@ -111,7 +137,7 @@ fn propose(edit group: Group, commands: [Text]) {
     Proposer.append.calls.size == commands.size and Console.print.calls.size == commands.size
   }
 
-  if not repair.catch_up(edit group) { warn("some folders are still behind, so run repair") }
+  catch_up(edit group)
   var slot = group.frontier(), proposer = Proposer()
   for text in commands {
     decision = proposer.append(edit group, slot, text)
@@ -120,6 +146,26 @@ fn propose(edit group: Group, commands: [Text]) {
   }
 
   group.note_non_voters(slot)
+}
+
+fn propose_keyed(edit group: Group, commands: [Keyed]) {
+  catch_up(edit group)
+  var search = lookup.prepare(edit group, commands.map(command => command.key))
+  var proposer = Proposer()
+  for command in commands {
+    own: Entry = :keyed(command)
+    decision = proposer.append_keyed(edit group, edit search, own)
+    if decision.entry != own {
+      holder = if decision.entry is :cancel(_) { "a cancel" } else { "another command" }
+      fail Failure.key_taken(
+        "key {command.key} belongs to {holder}, at position {decision.slot.position}"
+      )
+    }
+
+    Console.print(decision.line())
+  }
+
+  group.note_non_voters(search.next)
 }
 
 fn print_log(edit group: Group) {
@@ -161,8 +207,13 @@ fn run(options: Options) {
       Console.print("Made a group of {files.size.with_noun("folder", "folders")}.")
     }
     :propose(files, proposal) => {
-      commands = exact_texts(proposal.commands)
-      with_group(files, options.timeout, group => propose(edit group, commands))
+      texts = exact_texts(proposal.commands)
+      if proposal.keys.is_empty() {
+        with_group(files, options.timeout, group => propose(edit group, texts))
+      } else {
+        commands = pair_keys(proposal.keys, texts)
+        with_group(files, options.timeout, group => propose_keyed(edit group, commands))
+      }
     }
     :log(files) => with_group(files, options.timeout, group => print_log(edit group))
     :inspect(files) => {
@@ -185,6 +236,7 @@ fn main() -> u8 {
       :unavailable(message) => stop(1, message)
       :refused(message) => stop(2, message)
       :in_doubt(message) => stop(3, message)
+      :key_taken(message) => stop(4, message)
     }
   }
 

@@ -3,6 +3,7 @@ import tasks
 import ./entries { Decision, Entry, Id, Slot, new_id }
 import ./group { Failure, Group, agreed }
 import ./paxos { Ballot, Reply, Round, Slip }
+import ./search { Search }
 import ./store { Store, Trouble }
 import ./turns { Turns }
 
@@ -155,12 +156,17 @@ pub fn Proposer.settle(edit self, edit group: Group, slot: Slot, own: Entry?) ->
 
 fn lost_majority(slot: Slot, own: Entry?, has_offered_own: Bool) -> Failure {
   problem = slot.quorum_needed()
-  if own is none { return :unavailable(problem) }
-  if not has_offered_own {
-    return :unavailable("{problem}; the proposal won't be decided")
+  entry = own else return :unavailable(problem)
+  if has_offered_own {
+    return :in_doubt("{problem}; the proposal was offered there, and may yet be decided")
   }
 
-  :in_doubt("{problem}; the proposal was offered there, and may yet be decided")
+  // Another try with the same key may have offered it.
+  if entry.key() is some(key) {
+    return :unavailable("{problem}; this try added nothing for key {key}")
+  }
+
+  :unavailable("{problem}; the proposal won't be decided")
 }
 
 // Returns the slot's decision, which is `own` unless another entry got there first.
@@ -205,4 +211,27 @@ pub fn Proposer.append(edit self, edit group: Group, start: Slot, text: Str) -> 
     if decision.entry == own { return decision }
     slot = decision.next_slot()
   }
+}
+
+// Returns the entry that has `own`'s key, after offering `own` for as long as the key is free. That
+// takes knowing every earlier entry, so no two entries get one key.
+pub fn Proposer.append_keyed(
+  edit self,
+  edit group: Group,
+  edit search: Search,
+  own: Entry,
+) -> Decision {
+  key = own.key() else panic("the entry has a key")
+  if search.state_of(key) is :free { _ = tasks.sleep(@turns.take_rest()) }
+  loop {
+    match search.state_of(key) {
+      :taken(decision) => return decision
+      :unknown(reason) => fail unknown_key(key, reason)
+      :free => search.note(@compete(edit group, search.next, own))
+    }
+  }
+}
+
+pub fn unknown_key(key: Str, reason: Str) -> Failure {
+  :unavailable("{reason}; it isn't known whether key {key} is free")
 }

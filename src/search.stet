@@ -1,0 +1,44 @@
+// What a run knows about its keys, from the part of the list that it has passed. Nothing here
+// touches a file.
+import ./entries { CommandKey, Decision, Slot }
+
+// A key that's `free` has no entry before the search's next slot.
+pub type KeyState = taken(Decision) | free | unknown(reason: Text)
+
+pub type Search {
+  pub readonly next: Slot,
+  wanted: Set<CommandKey>,
+  found: Map<CommandKey, Decision> = Map(),
+  doubt: Text? = none,  // Why some entry is unknown.
+}
+
+pub fn Search.new(first: Slot, keys: [CommandKey]) -> Search {
+  Search { next: first, wanted: Set.of(keys) }
+}
+
+pub fn Search.state_of(self, key: CommandKey) -> KeyState {
+  if @found.get(key) is some(decision) { return :taken(decision) }
+  if @doubt is some(reason) { return :unknown(reason) }
+  if not @wanted.has(key) { panic("a run asks only about its own keys") }
+  :free
+}
+
+// From now on no key is free, though one can still be found.
+pub fn Search.note_doubt(edit self, reason: Str) {
+  if @doubt is none { @doubt = reason }
+}
+
+// Goes on from `slot`, whether or not the entries before it have been noted.
+pub fn Search.move_to(edit self, slot: Slot) {
+  if slot.position != @next.position {
+    @note_doubt("position {@next.position} has lost its record")
+  }
+
+  @next = slot
+}
+
+pub fn Search.note(edit self, decision: Decision) {
+  @move_to(decision.slot)
+  if decision.entry.key() is some(key) and @wanted.has(key) { @found[key] = decision }
+  @next = decision.next_slot()
+}

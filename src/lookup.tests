@@ -49,6 +49,31 @@ test "wrong keys are refused before anything is proposed" with scenarios {
   })
 }
 
+test "a cancel takes one good key" with scenarios {
+  with_group(() => {
+    files = all_files()
+    expect run_command("cancel {each("", "-k a/b", "-k v1 -k v2", "-k v1 -k v1")} a b").exit_code
+      == 2
+    expect all_files() == files
+  })
+}
+
+test "a cancel takes a free key for good, and comes too late for a command" with scenarios {
+  with_group(() => {
+    _ = run_command("propose -k v1 -c vent a b")
+    cancelled = "2 cancel of key v2\n"
+    for folders in ["b c", "a c", "c"] {
+      expect run_command("cancel -k v2 {folders}") == printed(cancelled)
+      expect run_command("cancel --key v1 {folders}")
+        == CommandResult { exit_code: 4, stdout: vent }
+      expect run_command("propose -k v2 -c fire {folders}")
+        == stopped(4, "key v2 belongs to a cancel, at position 2")
+    }
+
+    expect run_command("log a b") == printed(vent + cancelled)
+  })
+}
+
 fn unknown(reason: Str, key: Str) -> CommandResult {
   stopped(1, "{reason}; it isn't known whether key {key} is free")
 }
@@ -87,6 +112,8 @@ test "after an entry is lost no key is free, but the others are still found" wit
     lines = run_command("propose -k v1 -c x -k v2 -c x -k v3 -c x a b c").stdout.lines()
     for position in lost { lose(position) }
     files = all_files()
+    expect run_command("cancel -k v4 a b c")
+      == unknown("position {lost[0]} has lost its record", "v4")
     for number in 1..=4 {
       expect run_command("propose -k v{number} -c x a b c")
         == if number == 4 or lost.has(number) {

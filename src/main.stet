@@ -3,7 +3,7 @@ import cli
 import io
 import printf
 import system
-import ./entries { CommandKey, Entry, Keyed }
+import ./entries { Cancel, CommandKey, Entry, Keyed }
 import ./group { Failure, Folder, Group }
 import ./history
 import ./inspector
@@ -50,16 +50,21 @@ data Options {
 }
 
 type Action =
-  | init(folders: Folders)              // make a new group of blank folders
-  | propose(folders: Folders, Propose)  // add commands to the list
-  | log(folders: Folders)               // print the list
-  | inspect(folders: Folders)           // explain why each position is decided or open
-  | repair(folders: Folders)            // bring folders up to date, and finish a stopped ballot
-  | rebuild(folders: Folders, Rebuild)  // put a blank folder in a lost one's place
+  | init(folders: Folders)               // make a new group of blank folders
+  | propose(folders: Folders, Propose)   // add commands to the list
+  | cancel(folders: Folders, KeyOption)  // see to it that a key's command is never added
+  | log(folders: Folders)                // print the list
+  | inspect(folders: Folders)            // explain why each position is decided or open
+  | repair(folders: Folders)             // bring folders up to date, and finish a stopped ballot
+  | rebuild(folders: Folders, Rebuild)   // put a blank folder in a lost one's place
 
 data Propose {
   commands: Commands,       // the command to add; repeat it to add several in order
   keys: List<cli.AnyText>,  // a key for each command, so that it's added only once
+}
+
+data KeyOption {
+  keys: List<cli.AnyText>,  // the command's key
 }
 
 data Rebuild {
@@ -73,6 +78,7 @@ type Timeout = Duration where it > 0s, "must be more than 0s"
 
 Options is cli.Cli { timeout as "-t --timeout DURATION", action as "COMMAND" }
 Propose is cli.Cli { commands as "-c --command TEXT", keys as "-k --key KEY" }
+KeyOption is cli.Cli { keys as "-k --key KEY" }
 Rebuild is cli.Cli { into as "--into FOLDER", number as "--number N" }
 
 fn folder_of(file: cli.File) -> Folder {
@@ -90,6 +96,12 @@ fn exact_texts(arguments: [Text]) -> List<Text> {
 fn key_of(argument: cli.AnyText) -> CommandKey {
   CommandKey.of(argument.text())
     else fail Failure.refused("a key has to be 1 to 64 ASCII letters, digits or ._:-")
+}
+
+// The option is a list, since a single one would let a second key silently replace the first.
+fn only_key(option: KeyOption) -> CommandKey {
+  [argument] = option.keys else fail Failure.refused("give exactly one key")
+  key_of(argument)
 }
 
 fn pair_keys(keys: [cli.AnyText], texts: [Text]) -> List<Keyed> {
@@ -110,16 +122,24 @@ fn pair_keys(keys: [cli.AnyText], texts: [Text]) -> List<Keyed> {
 fn warn(message: Str) { io.print_error("agree: {message}") }
 
 // Runs a command on the group, and then names the folders that have failed, however it ended.
-fn with_group(
+fn with_group<R: Owned>(
   files: [cli.File],
   timeout: Duration,
   target: Folder? = none,
-  work: fn(edit Group) fails Failure,
-) {
-  var group = Group.open(files.map(folder_of), timeout, target), failure: Failure? = none
-  work(edit group) catch e { failure = e }
+  work: fn(edit Group) -> R fails Failure,
+) -> R {
+  var group = Group.open(files.map(folder_of), timeout, target)
+  value = work(edit group) catch e {
+    warn_of_troubles(group)
+    fail e
+  }
+
+  warn_of_troubles(group)
+  value
+}
+
+fn warn_of_troubles(group: Group) {
   for trouble in group.troubles() { warn(trouble) }
-  if failure is some(e) { fail e }
 }
 
 fn catch_up(edit group: Group) {
@@ -168,6 +188,16 @@ fn propose_keyed(edit group: Group, commands: [Keyed]) {
   group.note_non_voters(search.next)
 }
 
+// Returns the exit code.
+fn cancel(edit group: Group, key: CommandKey) -> u8 {
+  catch_up(edit group)
+  var search = lookup.prepare(edit group, [key]), proposer = Proposer()
+  decision = proposer.append_keyed(edit group, edit search, :cancel(Cancel { key }))
+  Console.print(decision.line())
+  group.note_non_voters(search.next)
+  if decision.entry is :cancel(_) { 0 } else { 4 }
+}
+
 fn print_log(edit group: Group) {
   claim never uses files except [history.each_decision]
 
@@ -200,7 +230,8 @@ fn rebuild_folder(files: [cli.File], request: Rebuild, timeout: Duration) {
   })
 }
 
-fn run(options: Options) {
+// Returns the exit code.
+fn run(options: Options) -> u8 {
   match options.action {
     :init(files) => {
       setup.init(files.map(folder_of), options.timeout)
@@ -215,6 +246,10 @@ fn run(options: Options) {
         with_group(files, options.timeout, group => propose_keyed(edit group, commands))
       }
     }
+    :cancel(files, option) => {
+      key = only_key(option)
+      return with_group(files, options.timeout, group => cancel(edit group, key))
+    }
     :log(files) => with_group(files, options.timeout, group => print_log(edit group))
     :inspect(files) => {
       var group = Group.open(files.map(folder_of), options.timeout)
@@ -223,6 +258,8 @@ fn run(options: Options) {
     :repair(files) => with_group(files, options.timeout, group => repair_all(edit group))
     :rebuild(files, request) => rebuild_folder(files, request, options.timeout)
   }
+
+  0
 }
 
 fn stop(exit_code: u8, message: Str) -> u8 {
@@ -232,13 +269,11 @@ fn stop(exit_code: u8, message: Str) -> u8 {
 fn main() -> u8 {
   options = cli.read<Options>("agree") catch e { return cli.report(e) }
   run(options) catch failure {
-    return match failure {
+    match failure {
       :unavailable(message) => stop(1, message)
       :refused(message) => stop(2, message)
       :in_doubt(message) => stop(3, message)
       :key_taken(message) => stop(4, message)
     }
   }
-
-  0
 }

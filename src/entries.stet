@@ -127,14 +127,19 @@ pub fn Decision.next_slot(self) -> Slot {
       or (@entry is :rebuild(rebuild) and rebuild.folder == voter and rebuild.number == index + 1)
   }
 
-  var voters: List<Id> = copy @slot.voters
-  if @entry is :rebuild(rebuild)
+  Slot { position: @slot.position + 1, voters: @slot.voters_after(@entry) }
+}
+
+// Returns who votes on the next position, if `entry` is decided at this one.
+pub fn Slot.voters_after(self, entry: Entry) -> Voters {
+  var voters: List<Id> = copy @voters
+  if entry is :rebuild(rebuild)
       and rebuild.number <= voters.size
       and not voters.has(rebuild.folder) {
     voters[rebuild.number - 1] = rebuild.folder
   }
 
-  Slot { position: @slot.position + 1, voters }
+  voters
 }
 
 // A command is quoted as in JSON, so that any text takes one line.

@@ -1,6 +1,6 @@
 // Reading the list back from the folders, without changing them.
 import io
-import ./entries { Decision, Position, Slot }
+import ./entries { Decision, Entry, Position, Slot }
 import ./group { Answer, Failure, Group, agreed }
 import ./paxos { Reply, Slip }
 import ./store { Record, Sight, Store }
@@ -75,7 +75,7 @@ fn can_tell(sights: [Answer<Sight>], slot: Slot?) -> Bool {
 }
 
 // `offered` means that a position is open, but has an offer that a ballot could finish.
-pub type Standing = decided(Decision) | offered | vacant
+pub type Standing = decided(Decision) | offered(highest: Entry, slips: List<Slip>) | vacant
 
 // Reads the ballots of a slot that seems to have no record. `frontier` is from before the walk.
 // This fails if the folders can't show whether the list ends here.
@@ -103,7 +103,7 @@ pub fn look_closer(edit group: Group, slot: Slot, frontier: Slot) -> Standing {
       witnesses = verdict.witnesses(replies, Slip { ballot, offer: entry })
       :decided(Decision.confirmed(slot, ballot, entry, witnesses))
     }
-    :open(:outbid(_, _, _) | :minority(_, _)) => :offered
+    :open(:outbid(_, entry, _) | :minority(_, entry)) => :offered(entry, paxos.slips_of(replies))
     :open(_) if position < frontier.position => fail lost_record(position)
     :open(:too_few_folders) =>
       fail Failure.unavailable("{slot.quorum_needed()}, so the list may be longer")
@@ -126,8 +126,8 @@ pub fn each_decision(edit group: Group, handle: fn(Decision)) -> Position? {
     recorded = decision_in(reader.copies(edit group, slot.position))
     decision = recorded else match look_closer(edit group, slot, frontier) {
       :decided(decision) => decision
-      :offered if slot.position < frontier.position => fail lost_record(slot.position)
-      :offered => return slot.position
+      :offered(_, _) if slot.position < frontier.position => fail lost_record(slot.position)
+      :offered(_, _) => return slot.position
       :vacant => return none
     }
 

@@ -1,10 +1,12 @@
 // Looking for keys in the folders. It goes by the same evidence as `log`, but doesn't stop at a
 // lost record, since a key may be found after it.
-import ./entries { CommandKey, Position, Slot }
-import ./group { Failure, Group }
+import ./entries { CommandKey, Entry, Id, Position, Slot }
+import ./group { Answer, Failure, Group }
 import ./history { Reader, Standing, decision_in }
+import ./paxos
 import ./proposer { Proposer }
-import ./search { Search }
+import ./search { KeyState, Search }
+import ./store { Sight }
 
 // Takes a search to the end of the list. `look` stands in for `history.look_closer`.
 fn walk(
@@ -31,7 +33,7 @@ fn walk(
           :decided(decision) => search.note(decision)
           :vacant if copies.any(answer => answer.value is :damaged) =>
             fail history.lost_record(position)
-          :vacant | :offered => break
+          :vacant | :offered(_, _) => break
         }
       }
 
@@ -52,11 +54,52 @@ pub fn prepare(edit group: Group, keys: [CommandKey]) -> Search {
     if standing is :decided(decision) { _ = folders.record(decision) }
 
     // The only record may be in an absent folder, if its writer froze before it wrote the others.
-    if standing is :offered and slot.position < frontier.position {
+    if standing is :offered(_, _) and slot.position < frontier.position {
       var proposer = Proposer()
       if proposer.settle(edit folders, slot, none) is some(decision) { return :decided(decision) }
     }
 
     standing
   })
+}
+
+// Returns what the list shows of a key, and whether it ends in an open offer with that key.
+pub fn find(edit group: Group, key: CommandKey) -> (KeyState, Bool) {
+  var is_offered = false
+  search = walk(edit group, [key], (folders, slot, frontier) => {
+    standing = history.look_closer(edit folders, slot, frontier)
+    if slot.position < frontier.position { return standing }
+    :offered(highest, slips) = standing else return standing
+    is_offered = slips.any(slip => slip.offer?.key() == key)
+    if is_offered or is_last(edit folders, slot, highest) { return standing }
+
+    // A rival may have finished this position meanwhile.
+    :decided(decision) = history.look_closer(edit folders, slot, frontier)
+      else fail Failure.unavailable(
+        "position {slot.position} looks open, but the list may be longer"
+      )
+    :decided(decision)
+  })
+
+  (search.state_of(key), is_offered)
+}
+
+// A position that looks open may have been decided with a folder that's absent now, and so may
+// later ones. If so it went to its highest offer, which tells who votes on the next.
+fn is_last(edit group: Group, slot: Slot, highest: Entry) -> Bool {
+  voters = slot.voters_after(highest)
+  sights = group.ask_until(
+    answers => has_majority(voters, answers),
+    store => store.observe(slot.position + 1),
+  )
+
+  has_majority(voters, sights) and sights.all(sight => {
+    sight.value.record is :absent and sight.value.slips.all(slip => slip.offer is none)
+  })
+}
+
+// A damaged file may be an offer, so its folder doesn't count.
+fn has_majority(voters: [Id], sights: [Answer<Sight>]) -> Bool {
+  whole = sights.filter(sight => sight.value.damaged.is_empty())
+  paxos.is_majority(voters, whole.map(sight => sight.id))
 }

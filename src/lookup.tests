@@ -1,7 +1,7 @@
 import server/scenarios { CommandResult, run_command, write_file }
 import ./helpers {
-  all_files, files_in, messages, printed, records_of, remove_all, remove_ballots, stopped,
-  with_group,
+  all_files, ballot_file, files_in, messages, printed, records_of, remove_all, remove_ballots,
+  stopped, with_group,
 }
 
 const vent = "1 \"vent\" key v1\n"
@@ -49,11 +49,12 @@ test "wrong keys are refused before anything is proposed" with scenarios {
   })
 }
 
-test "a cancel takes one good key" with scenarios {
+test "cancel and find take one good key" with scenarios {
+  command = each("cancel", "find")
+  keys = each("", "-k a/b", "-k v1 -k v2", "-k v1 -k v1")
   with_group(() => {
     files = all_files()
-    expect run_command("cancel {each("", "-k a/b", "-k v1 -k v2", "-k v1 -k v1")} a b").exit_code
-      == 2
+    expect run_command("{command} {keys} a b").exit_code == 2
     expect all_files() == files
   })
 }
@@ -115,14 +116,92 @@ test "after an entry is lost no key is free, but the others are still found" wit
     expect run_command("cancel -k v4 a b c")
       == unknown("position {lost[0]} has lost its record", "v4")
     for number in 1..=4 {
-      expect run_command("propose -k v{number} -c x a b c")
-        == if number == 4 or lost.has(number) {
-          unknown("position {lost[0]} has lost its record", "v{number}")
-        } else {
-          printed("{lines[number - 1]}\n")
-        }
+      expected = if number == 4 or lost.has(number) {
+        unknown("position {lost[0]} has lost its record", "v{number}")
+      } else {
+        printed("{lines[number - 1]}\n")
+      }
+
+      expect run_command("propose -k v{number} -c x a b c") == expected
+      expect run_command("find -k v{number} a b c") == expected
     }
 
     expect all_files() == files
+  })
+}
+
+const not_found = CommandResult { exit_code: 4 }
+const still_open = CommandResult { exit_code: 3 }
+
+test "the ticket's example" with scenarios {
+  with_group(() => {
+    second = "2 \"vent\" key v2\n"
+    fourth = "4 \"seal\" key V2\n"
+    expect run_command("propose -k v1 -c vent -k v2 -c vent a b") == printed(vent + second)
+    expect run_command("cancel -k v3 b c") == printed("3 cancel of key v3\n")
+    expect run_command("propose -k v2 -c vent -k V2 -c seal -k v3 -c fire -k v4 -c stop a c")
+      == CommandResult {
+        ..stopped(4, "key v3 belongs to a cancel, at position 3"),
+        stdout: second + fourth,
+      }
+
+    expect run_command("cancel --key v1 a b c") == CommandResult { exit_code: 4, stdout: vent }
+    expect run_command("propose -k v1 -c seal a b c")
+      == stopped(4, "key v1 belongs to another command, at position 1")
+    expect run_command("find -k v4 b c") == not_found
+    expect run_command("find -k V2 c") == printed(fourth)
+  })
+}
+
+test "find goes by records or ballots, needs a majority to say no, and changes no file"
+    with scenarios {
+  with_group(() => {
+    _ = run_command("propose -k v1 -c vent a b")
+    _ = run_command("cancel -k v2 a b")
+    remove_all("/decided/{each("1", "2", "")}")
+    files = all_files()
+    expect run_command("find -k v1 a b") == printed(vent)
+    expect run_command("find -k v2 a b") == printed("2 cancel of key v2\n")
+    expect run_command("find -k V1 a b") == not_found
+    expect run_command("find -k V1 c")
+      == unknown("position 1 needs 2 of its 3 folders, so the list may be longer", "V1")
+    expect all_files() == files
+  })
+}
+
+test "find tells an open offer of its key from one of another" with scenarios {
+  command = each("propose -k v1 -c vent", "cancel -k v1")
+  with_group(() => {
+    _ = run_command("{command} a b")
+    remove_all("/decided/")
+    if each(false, true) { write_file(ballot_file("b", "2-7.claim"), "") }
+    expect run_command("find -k v1 b c") == still_open
+    expect run_command("find -k v2 b c") == not_found
+    expect run_command("find -k v1 b").exit_code == 1
+  })
+}
+
+fn may_be_longer(key: Str) -> CommandResult {
+  unknown("position 1 looks open, but the list may be longer", key)
+}
+
+test "find doesn't deny a key that was decided beyond a position that looks open" with scenarios {
+  with_group(() => {
+    _ = run_command("propose -k v1 -c vent -k v2 -c seal a b")
+    remove_all("/decided/")
+    if each(false, true) {
+      for path in files_in("/2/") { write_file(path, "junk") }
+    }
+
+    expect run_command("find -k v2 b c") == may_be_longer("v2")
+  })
+}
+
+test "nor one that was decided by the voters of a rebuild that looks open" with scenarios {
+  with_group(() => {
+    _ = run_command("rebuild --into new a b")
+    _ = run_command("propose -k v1 -c vent a new")
+    remove_all("/decided/")
+    expect run_command("find -k v1 b c") == may_be_longer("v1")
   })
 }

@@ -53,6 +53,7 @@ type Action =
   | init(folders: Folders)               // make a new group of blank folders
   | propose(folders: Folders, Propose)   // add commands to the list
   | cancel(folders: Folders, KeyOption)  // see to it that a key's command is never added
+  | find(folders: Folders, KeyOption)    // print a key's entry
   | log(folders: Folders)                // print the list
   | inspect(folders: Folders)            // explain why each position is decided or open
   | repair(folders: Folders)             // bring folders up to date, and finish a stopped ballot
@@ -198,6 +199,19 @@ fn cancel(edit group: Group, key: CommandKey) -> u8 {
   if decision.entry is :cancel(_) { 0 } else { 4 }
 }
 
+// Returns the exit code.
+fn find(edit group: Group, key: CommandKey) -> u8 {
+  match lookup.find(edit group, key) {
+    (:taken(decision), _) => {
+      Console.print(decision.line())
+      0
+    }
+    (_, true) => 3
+    (:unknown(reason), false) => fail proposer.unknown_key(key, reason)
+    (:free, false) => 4
+  }
+}
+
 fn print_log(edit group: Group) {
   claim never uses files except [history.each_decision]
 
@@ -249,6 +263,10 @@ fn run(options: Options) -> u8 {
     :cancel(files, option) => {
       key = only_key(option)
       return with_group(files, options.timeout, group => cancel(edit group, key))
+    }
+    :find(files, option) => {
+      key = only_key(option)
+      return with_group(files, options.timeout, group => find(edit group, key))
     }
     :log(files) => with_group(files, options.timeout, group => print_log(edit group))
     :inspect(files) => {

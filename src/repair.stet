@@ -42,7 +42,7 @@ pub fn repair(edit group: Group) -> Repaired {
     decision = decision_in(copies) else match history.look_closer(edit group, slot, frontier) {
       :decided(decision) => decision
       :vacant => return done
-      :offered => {
+      :offered(_, _) => {
         settled = proposer.settle(edit group, slot, none) else return done
         done.settled.push(settled)
         settled

@@ -85,13 +85,15 @@ pub fn decided_in(report: Str) -> Text {
 
 pub fn move(from: Path, to: Path) { main_host().run_function(() => io.rename(from, to)) }
 
-// This is more file operations than any command here makes.
+// These are more file operations than any command here makes, without keys and with them.
 pub const last_step = 400
+pub const last_keyed_step = 750
 
 // Freezes a command before one of its file operations, and runs `meanwhile` if it got that far.
 pub fn freeze<T>(command: Str, step: Int, meanwhile: concurrent fn() -> T) -> (CommandResult, T?) {
   results = sim.pause_at_file_operation(step, 1h, () => run_command(command), _ => meanwhile())
-  if step == last_step { expect results.1 is none }
+  last = if command.contains(" -k ") { last_keyed_step } else { last_step }
+  if step == last { expect results.1 is none }
   results
 }
 

@@ -1,11 +1,20 @@
 // Compares any series of commands and losses with a model that's written from the spec: a list that
-// grows only when two of the three folders are both present and intact.
+// grows only when two of the three folders are both present and intact, and has each key once.
 import server/scenarios { power_loss, run_command }
 import ./helpers { decided_in, empty, with_group }
 
 type Unit = a | b | c
 
-type Step = propose(away: Unit?) | repair(away: Unit?) | lose(Unit) | rebuild(Unit) | cut_power
+type Name = k | l
+type Request = vent | seal | cancel | find
+
+type Step =
+  | propose(away: Unit?)
+  | keyed(request: Request, key: Name, away: Unit?)
+  | repair(away: Unit?)
+  | lose(Unit)
+  | rebuild(Unit)
+  | cut_power
 
 type Model { list: List<Text> = [], emptied: Set<Unit> = Set() }
 
@@ -23,6 +32,18 @@ fn Model.add(edit self, entry: Str) -> Text {
   line
 }
 
+// Returns the exit code and the output of a request that goes by this list, and may add to it.
+fn Model.answer(edit self, request: Request, key: Str, has_majority: Bool) -> (Int, Text) {
+  own = if request is :cancel { "cancel of key {key}" } else { "\"{request.name}\" key {key}" }
+  if @list.first_where(line => line.ends_with(" key {key}\n")) is some(line) {
+    if request is :find or line.ends_with(" {own}\n") { return (0, line) }
+    return (4, if request is :cancel { copy line } else { "" })
+  }
+
+  if not has_majority { return (1, "") }
+  if request is :find { (4, "") } else { (0, @add(own)) }
+}
+
 fn Model.run(edit self, step: Step) {
   match step {
     :propose(away) => {
@@ -30,6 +51,23 @@ fn Model.run(edit self, step: Step) {
       result = run_command("propose -c {text} {names(away)}")
       expected = if @has_majority(away) { (0, @add("\"{text}\"")) } else { (1, "") }
       expect (result.exit_code, result.stdout) == expected
+    }
+    :keyed(request, key, away) => {
+      command = if request is :vent | :seal {
+        "propose -c {request.name}"
+      } else {
+        copy request.name
+      }
+
+      result = run_command("{command} -k {key.name} {names(away)}")
+      if @has_majority(away) {
+        expect (result.exit_code, result.stdout) == @answer(request, key.name, true)
+      } else {
+        // A minority goes by what it can show.
+        shown = run_command("log {names(away)}").stdout
+        var part = Model { list: @list[..shown.lines().size] }
+        expect (result.exit_code, result.stdout) == part.answer(request, key.name, false)
+      }
     }
     :repair(away) => {
       is_whole = present(away).all(unit => not @emptied.has(unit))

@@ -4,10 +4,14 @@ import server/scenarios { run_command, start_command }
 import ./helpers { finish, with_group }
 
 // Proposes `count` commands, so many to a run, and returns their positions.
-fn positions_won(count: Int, run_length: Int) -> List<Int> {
+fn positions_won(count: Int, run_length: Int, key_prefix: Text? = none) -> List<Int> {
   var positions = List<Int>()
   while positions.size < count {
-    result = run_command("propose {"-c x ".repeat(run_length)} a b c")
+    options = List.filled_by(run_length, i => {
+      if key_prefix is some(prefix) { "-c x -k {prefix}-{positions.size + i}" } else { "-c x" }
+    })
+
+    result = run_command("propose {options.join(" ")} a b c")
     expect result.exit_code == 0
     positions.extend(result.stdout.lines().filter_map(line => line.cut(' ').0.to_int()))
   }
@@ -25,14 +29,13 @@ test "neither of two long runs shuts the other out" with scenarios {
 // A command's turn comes before this many other entries have passed it.
 const most_passed = 12
 
-test "three rivals take turns, whenever they start and however long their runs are" with scenarios {
-  set_time_limit(120s)
+fn check_turns(has_keys: Bool) {
   run_lengths = each([1, 1, 1], [30, 30, 30], [1, 30, 30], [1, 1, 30], [5, 1, 30])
   stagger = each(0ms, 7ms, 50ms, 130ms)
   with_group(() => {
     rivals = tasks.map_index(3, index => {
       _ = tasks.sleep(stagger * index)
-      positions_won(30, run_lengths[index])
+      positions_won(30, run_lengths[index], if has_keys { "r{index}" } else { none })
     })
 
     // All three were competing until the first of them had finished.
@@ -44,6 +47,16 @@ test "three rivals take turns, whenever they start and however long their runs a
       }
     }
   })
+}
+
+test "three rivals take turns, whenever they start and however long their runs are" with scenarios {
+  set_time_limit(120s)
+  check_turns(has_keys: false)
+}
+
+test "so do three rivals with keys" with scenarios {
+  set_time_limit(120s)
+  check_turns(has_keys: true)
 }
 
 test "a run goes back to its full speed once its rival is frozen" with scenarios {

@@ -3,6 +3,7 @@ import io
 import tasks
 import ./entries { Decision, Id, Position, Slot, Voters }
 import ./store { Label, Store, Trouble }
+import ./summary { Summary }
 
 pub type Failure =
   | refused(Text)      // The folders that were named don't suit the command.
@@ -247,6 +248,10 @@ pub fn Group.record(edit self, decision: Decision) -> List<Size> {
   claim before Store.write_record(store, _) { store.label.founders == old @founders }
 
   @ask(store => store.write_record(decision)).map(answer => answer.site)
+}
+
+pub fn Group.save_summary(edit self, summary: Summary) {
+  _ = @ask(store => store.write_summary(summary))
 }
 
 // Returns the records of the last position that has a readable one.

@@ -6,7 +6,7 @@ import ./paxos { Reply, Slip }
 import ./store { Record, Sight, Store }
 import ./verdict
 
-const batch_size = 64
+pub const batch_size = 64
 
 // Reads records a batch at a time, for a walk through the list.
 pub type Reader { start: Position = 1, end: Position = 1, batch: List<Answer<List<Record>>> = [] }

@@ -7,18 +7,59 @@ import ./paxos
 import ./proposer { Proposer }
 import ./search { KeyState, Search }
 import ./store { Sight }
+import ./summary { Summary }
+
+// Returns the summaries by where they start, and also those that some folder lacks.
+fn read_summaries(edit group: Group) -> (Map<Int, Summary>, List<Summary>) {
+  var starts = group.ask(store => store.summarized_pages()).flat_map(answer => answer.value)
+  starts.sort()
+  starts.dedup()
+  var summaries = Map<Int, Summary>(), lacking = List<Summary>()
+  for batch in starts.chunks(history.batch_size) {
+    answers = group.ask(store => batch.map(start => store.read_summary(start)))
+    for index, start in batch {
+      holder = answers.first_where(answer => answer.value[index] is not none) else continue
+      summary = holder.value[index] else continue
+      summaries[start] = summary
+      if answers.any(answer => answer.value[index] is none) { lacking.push(summary) }
+    }
+  }
+
+  (summaries, lacking)
+}
+
+// So that a slow folder can't hold up a proposal, this leaves to later runs what one timeout
+// doesn't cover.
+pub fn save_summaries(edit group: Group, summaries: [Summary]) {
+  deadline = Clock.monotonic() + group.timeout
+  for summary in summaries {
+    if Clock.monotonic() > deadline { return }
+    group.save_summary(summary)
+  }
+}
 
 // Takes a search to the end of the list. `look` stands in for `history.look_closer`.
 fn walk(
   edit group: Group,
   keys: [CommandKey],
+  summaries: Map<Int, Summary>,
   look: fn(edit Group, Slot, Slot) -> Standing fails Failure,
 ) -> Search {
-  frontier = group.frontier()
+  var frontier = group.frontier()
   var search = Search(group.first_slot(), keys), reader = Reader(), position: Position = 1
   {
     loop {
       if position == frontier.position { search.move_to(frontier) }
+      if summaries.get(position) is some(summary) {
+        if search.skip(summary) {
+          position = summary.next.position
+          continue
+        }
+
+        // The whole page was decided, even if its records are gone.
+        if summary.next.position > frontier.position { frontier = summary.next }
+      }
+
       copies = reader.copies(edit group, position)
       if decision_in(copies) is some(decision) {
         search.note(decision)
@@ -49,7 +90,8 @@ fn walk(
 // Searches for a run that will go on to propose. What only the ballots show is put on record, so
 // that the run leaves no gap behind it.
 pub fn prepare(edit group: Group, keys: [CommandKey]) -> Search {
-  walk(edit group, keys, (folders, slot, frontier) => {
+  (summaries, lacking) = read_summaries(edit group)
+  var search = walk(edit group, keys, summaries, (folders, slot, frontier) => {
     standing = history.look_closer(edit folders, slot, frontier)
     if standing is :decided(decision) { _ = folders.record(decision) }
 
@@ -61,12 +103,16 @@ pub fn prepare(edit group: Group, keys: [CommandKey]) -> Search {
 
     standing
   })
+
+  save_summaries(edit group, search.take_summaries() + lacking)
+  search
 }
 
 // Returns what the list shows of a key, and whether it ends in an open offer with that key.
 pub fn find(edit group: Group, key: CommandKey) -> (KeyState, Bool) {
   var is_offered = false
-  search = walk(edit group, [key], (folders, slot, frontier) => {
+  (summaries, _) = read_summaries(edit group)
+  search = walk(edit group, [key], summaries, (folders, slot, frontier) => {
     standing = history.look_closer(edit folders, slot, frontier)
     if slot.position < frontier.position { return standing }
     :offered(highest, slips) = standing else return standing

@@ -24,8 +24,15 @@ claim never uses entries.Decision.confirmed except [
   inspector.Evidence.explain,
 ]
 
-claim never uses seal.unseal except [store.read_label, store.BallotBox.read_slip, Store.read_record]
+claim never uses seal.unseal except [
+  store.read_label,
+  store.BallotBox.read_slip,
+  Store.read_record,
+  Store.read_summary,
+]
+
 claim never uses Store.write_record except [Group.record]
+claim never uses Store.write_summary except [Group.save_summary]
 claim never uses store.BallotBox.write_slip except [store.BallotBox.exchange]
 claim never uses store.BallotBox.exchange except [Store.exchange]
 claim never uses Store.exchange except [proposer.exchange]
@@ -41,6 +48,7 @@ claim never uses files except [
   store.create,
   store.BallotBox.write_slip,
   Store.write_record,
+  Store.write_summary,
 ]
 
 // Agrees with other processes on one list of commands, through a majority of storage folders.
@@ -184,6 +192,7 @@ fn propose_keyed(edit group: Group, commands: [Keyed]) {
     }
 
     Console.print(decision.line())
+    lookup.save_summaries(edit group, search.take_summaries())
   }
 
   group.note_non_voters(search.next)
@@ -195,6 +204,7 @@ fn cancel(edit group: Group, key: CommandKey) -> u8 {
   var search = lookup.prepare(edit group, [key]), proposer = Proposer()
   decision = proposer.append_keyed(edit group, edit search, :cancel(Cancel { key }))
   Console.print(decision.line())
+  lookup.save_summaries(edit group, search.take_summaries())
   group.note_non_voters(search.next)
   if decision.entry is :cancel(_) { 0 } else { 4 }
 }

@@ -3,6 +3,7 @@ import ./entries { Position, Slot }
 import ./group { Group }
 import ./history { Reader, decision_in }
 import ./proposer { Proposer }
+import ./summary { Summarizer }
 
 // Copies the records that some folder lacks, newest first, going only by their names. So that a
 // long absence can't hold up a proposal, it returns false once it has taken a whole timeout.
@@ -29,12 +30,12 @@ pub fn catch_up(edit group: Group) -> Bool {
 // `copied` counts the records that each folder lacked or had damaged, and now has.
 pub data Repaired { next: Slot, copied: List<Int>, settled: List<entries.Decision> }
 
-// Reads every record, replaces the missing and damaged ones, and finishes any ballot that stopped
-// after its offer. It fails, after copying what it can, unless a majority shows where the list
-// ends.
+// Reads every record, replaces missing and damaged records and summaries, and finishes any ballot
+// that stopped after its offer. It fails, after copying what it can, unless a majority shows where
+// the list ends.
 pub fn repair(edit group: Group) -> Repaired {
   frontier = group.frontier()
-  var reader = Reader(), proposer = Proposer()
+  var reader = Reader(), proposer = Proposer(), summarizer = Summarizer()
   var done = Repaired { next: group.first_slot(), copied: group.sites.map(_ => 0), settled: [] }
   loop {
     slot = done.next
@@ -56,6 +57,7 @@ pub fn repair(edit group: Group) -> Repaired {
       }
     }
 
+    if summarizer.add(decision) is some(summary) { group.save_summary(summary) }
     done.next = decision.next_slot()
   }
 }

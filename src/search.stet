@@ -1,6 +1,7 @@
 // What a run knows about its keys, from the part of the list that it has passed. Nothing here
 // touches a file.
 import ./entries { CommandKey, Decision, Slot }
+import ./summary { Summarizer, Summary }
 
 // A key that's `free` has no entry before the search's next slot.
 pub type KeyState = taken(Decision) | free | unknown(reason: Text)
@@ -10,6 +11,8 @@ pub type Search {
   wanted: Set<CommandKey>,
   found: Map<CommandKey, Decision> = Map(),
   doubt: Text? = none,  // Why some entry is unknown.
+  summarizer: Summarizer = Summarizer(),
+  summaries: List<Summary> = [],
 }
 
 pub fn Search.new(first: Slot, keys: [CommandKey]) -> Search {
@@ -28,17 +31,30 @@ pub fn Search.note_doubt(edit self, reason: Str) {
   if @doubt is none { @doubt = reason }
 }
 
+fn Search.note_any_gap(edit self, position: Int) {
+  if position != @next.position { @note_doubt("position {@next.position} has lost its record") }
+}
+
 // Goes on from `slot`, whether or not the entries before it have been noted.
 pub fn Search.move_to(edit self, slot: Slot) {
-  if slot.position != @next.position {
-    @note_doubt("position {@next.position} has lost its record")
-  }
-
+  @note_any_gap(slot.position)
   @next = slot
 }
 
 pub fn Search.note(edit self, decision: Decision) {
-  @move_to(decision.slot)
+  @note_any_gap(decision.slot.position)
   if decision.entry.key() is some(key) and @wanted.has(key) { @found[key] = decision }
+  if @summarizer.add(decision) is some(summary) { @summaries.push(summary) }
   @next = decision.next_slot()
 }
+
+// Passes a whole page. It returns false if that has a wanted key, whose entry then has to be read.
+pub fn Search.skip(edit self, summary: Summary) -> Bool {
+  if summary.keys.any(item => item is some(key) and @wanted.has(key)) { return false }
+  @note_any_gap(summary.start())
+  @next = summary.next
+  true
+}
+
+// Returns the summaries of the pages that have been noted since the last call.
+pub fn Search.take_summaries(edit self) -> List<Summary> { replace(edit @summaries, []) }

@@ -6,9 +6,11 @@
 //     store-ID/ballots/7/2-123.offer    its offer in that round
 //     store-ID/mirror/...               a second box, with the same files as ballots/
 //     store-ID/decided/7                the record of position 7's decision
+//     store-ID/summaries/257            the keys of the page of the list that starts there
 //
 // A ballot file is written once, by its own proposer, and is never replaced or removed. Anybody who
-// knows a decision may write its record, and they all write the same bytes.
+// knows a decision may write its record, and they all write the same bytes. So it is with
+// summaries.
 //
 // A removal such as `rm -rf` finishes one box before it starts the other. So as long as both still
 // have `intact`, one of them has lost nothing. Nobody can tell which, so everybody uses both.
@@ -22,6 +24,7 @@ import tasks
 import ./entries { Decision, Entry, Id, Position, Voters }
 import ./paxos { Ballot, Slip }
 import ./seal { seal, unseal }
+import ./summary { Summary, page_size }
 
 // A group is known by its founders, which are the folders that vote on position 1. A folder that
 // an earlier release labeled has no mirror and no `intact`.
@@ -334,8 +337,33 @@ pub fn Store.write_record(self, decision: Decision) {
 }
 
 // Returns the positions that have a record file, in order. The files may be damaged.
-pub fn Store.recorded_positions(self) -> List<Position> {
-  @decided.list_names().filter_map(name => Position.of(try name.to_int())).sorted()
+pub fn Store.recorded_positions(self) -> List<Position> { positions_named(@decided.list_names()) }
+
+fn positions_named(names: [Text]) -> List<Position> {
+  names.filter_map(name => Position.of(try name.to_int())).sorted()
+}
+
+// Returns where each page starts that has a summary file. The files may be damaged.
+pub fn Store.summarized_pages(self) -> List<Position> {
+  path = @label.path_of("summaries")
+  positions_named(@top.list_names(path) catch io.Error { reason: :missing, .. } { return [] })
+}
+
+// Returns none if the summary is missing or damaged.
+pub fn Store.read_summary(self, start: Int) -> Summary? {
+  path = @label.path_of("summaries/{start}")
+  file = @top.read(path) catch io.Error { reason: :missing, .. } { return none }
+  summary = try unseal<Summary>(file)
+  if summary.start() == start and summary.keys.size == page_size { summary } else { none }
+}
+
+// The first summary makes the directory, but never a store that has been removed.
+pub fn Store.write_summary(self, summary: Summary) {
+  if @read_summary(summary.start()) == summary { return }
+  open_part(@top, "store-{@label.id}").make_folders("summaries")
+  summaries = open_part(@top, @label.path_of("summaries"))
+  name = "{summary.start()}"
+  summaries.rename(write_draft(summaries, name, seal(summary)), name)
 }
 
 // All that a folder has for a position. `damaged` names the ballot files that can't be read.

@@ -1,5 +1,6 @@
 // Looking for keys in the folders. It goes by the same evidence as `log`, but doesn't stop at a
 // lost record, since a key may be found after it.
+import io
 import ./entries { CommandKey, Entry, Id, Position, Slot }
 import ./group { Answer, Failure, Group }
 import ./history { Reader, Standing, decision_in }
@@ -110,6 +111,9 @@ pub fn prepare(edit group: Group, keys: [CommandKey]) -> Search {
 
 // Returns what the list shows of a key, and whether it ends in an open offer with that key.
 pub fn find(edit group: Group, key: CommandKey) -> (KeyState, Bool) {
+  // It only reads. A sync makes sure that what it saw will last.
+  claim never uses files except [files.read, io.Folder.open_to_edit, io.Folder.sync]
+
   var is_offered = false
   (summaries, _) = read_summaries(edit group)
   search = walk(edit group, [key], summaries, (folders, slot, frontier) => {

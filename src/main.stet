@@ -38,6 +38,7 @@ claim never uses store.BallotBox.exchange except [Store.exchange]
 claim never uses Store.exchange except [proposer.exchange]
 claim never uses proposer.exchange except [proposer.run_ballot]
 claim never uses proposer.run_ballot except [Proposer.settle]
+claim never uses Proposer.compete except [Proposer.append, Proposer.append_keyed, rebuild.rebuild]
 claim never uses store.create except [setup.init, rebuild.label_anew]
 
 claim never uses files except [
@@ -178,6 +179,19 @@ fn propose(edit group: Group, commands: [Text]) {
 }
 
 fn propose_keyed(edit group: Group, commands: [Keyed]) {
+  // It prints only an entry with the very key and text, and has a line for each command.
+  claim before Proposer.append_keyed(_, _, _, own) {
+    own is :keyed(command) and commands.get(Proposer.append_keyed.calls.size) == command
+  }
+
+  claim before Console.print(line) {
+    last Proposer.append_keyed(_, _, _, own) returned decision
+      and decision.entry == own
+      and line == decision.line()
+  }
+
+  claim if succeeds { Console.print.calls.size == commands.size }
+
   catch_up(edit group)
   var search = lookup.prepare(edit group, commands.map(command => command.key))
   var proposer = Proposer()
@@ -200,6 +214,13 @@ fn propose_keyed(edit group: Group, commands: [Keyed]) {
 
 // Returns the exit code.
 fn cancel(edit group: Group, key: CommandKey) -> u8 {
+  // It reports success only if the key's entry is a cancel.
+  claim if succeeds {
+    last Proposer.append_keyed returned decision
+      and decision.entry.key() == key
+      and (result == 0) == (decision.entry is :cancel(_))
+  }
+
   catch_up(edit group)
   var search = lookup.prepare(edit group, [key]), proposer = Proposer()
   decision = proposer.append_keyed(edit group, edit search, :cancel(Cancel { key }))

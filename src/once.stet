@@ -1,6 +1,6 @@
-// The proof that the list holds nothing that wasn't proposed, and no command twice. Nothing here
-// runs.
-import ./entries { Decision, Entry, Position }
+// The proof that the list holds nothing that wasn't proposed, and no command or key twice.
+// Nothing here runs.
+import ./entries { CommandKey, Decision, Entry, Position }
 import ./one_list { Events, Offer, confirmation_of, lists_agree }
 import ./paxos { has_no_offer }
 
@@ -63,6 +63,43 @@ proof fn offer_was_proposed(events: Events, offer: Offer) {
 pub proof fn decided_once(events: Events, first: Decision, second: Decision) {
   require events.are_lawful(), events.has_learned(first), events.has_learned(second)
   require first.entry == second.entry, moves_on_after_losing(events, first.entry)
+
+  claim first == second
+
+  decision_was_proposed(events, first)
+  decision_was_proposed(events, second)
+  prove every lesson in events.lessons {
+    if lesson.decision.slot.position == first.slot.position { lesson.decision == first }
+  } by {
+    lists_agree(events, lesson.decision, first)
+  }
+
+  prove every lesson in events.lessons {
+    if lesson.decision.slot.position == second.slot.position { lesson.decision == second }
+  } by {
+    lists_agree(events, lesson.decision, second)
+  }
+}
+
+// An entry with this key was proposed only where every earlier position was known to have another.
+// `Proposer.append_keyed` claims this, by way of its search.
+pub spec fn waits_until_free(events: Events, key: CommandKey) -> Bool {
+  every offer in events.offers {
+    if offer.attempt.entry.key() == key and has_no_offer(offer.attempt.found) {
+      every earlier in 1..offer.slot.position {
+        any lesson in events.lessons {
+          lesson.decision.slot.position == earlier and lesson.decision.entry.key() != key
+        }
+      }
+    }
+  }
+}
+
+// A key has one entry at most. So a cancelled command is never decided, and everybody who learns a
+// key's entry learns the same one.
+pub proof fn key_has_one_entry(events: Events, key: CommandKey, first: Decision, second: Decision) {
+  require events.are_lawful(), events.has_learned(first), events.has_learned(second)
+  require first.entry.key() == key, second.entry.key() == key, waits_until_free(events, key)
 
   claim first == second
 

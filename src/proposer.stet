@@ -221,6 +221,17 @@ pub fn Proposer.append_keyed(
   edit search: Search,
   own: Entry,
 ) -> Decision {
+  // The entry is offered only at the slot where its key was just found to be free.
+  claim before Proposer.compete(_, _, slot, entry) {
+    entry == own
+      and last Search.state_of(asked, asked_key) returned :free
+      and asked_key == own.key()
+      and asked.next == slot
+  }
+
+  claim before Search.note(_, decision) { last Proposer.compete returned decision }
+  claim if succeeds { result.entry.key() == own.key() }
+
   key = own.key() else panic("the entry has a key")
   if search.state_of(key) is :free { _ = tasks.sleep(@turns.take_rest()) }
   loop {

@@ -254,9 +254,16 @@ pub fn Group.save_summary(edit self, summary: Summary) {
   _ = @ask(store => store.write_summary(summary))
 }
 
+// The positions that a folder has record files for.
+pub type Listing = Answer<List<Position>>
+
+pub fn Group.list_records(edit self) -> List<Listing> { @ask(store => store.recorded_positions()) }
+
 // Returns the records of the last position that has a readable one.
-pub fn Group.last_records(edit self) -> List<Decision> {
-  var positions = @ask(store => store.recorded_positions()).flat_map(answer => answer.value)
+pub fn Group.last_records(edit self) -> List<Decision> { @last_records_in(@list_records()) }
+
+fn Group.last_records_in(edit self, listings: [Listing]) -> List<Decision> {
+  var positions = listings.flat_map(listing => listing.value)
   positions.sort()
   positions.dedup()
   for position in reverse positions {
@@ -268,4 +275,8 @@ pub fn Group.last_records(edit self) -> List<Decision> {
 }
 
 // Returns the slot after the last decision that's on record.
-pub fn Group.frontier(edit self) -> Slot { agreed(@last_records())?.next_slot() else @first_slot() }
+pub fn Group.frontier(edit self) -> Slot { @frontier_in(@list_records()) }
+
+pub fn Group.frontier_in(edit self, listings: [Listing]) -> Slot {
+  agreed(@last_records_in(listings))?.next_slot() else @first_slot()
+}

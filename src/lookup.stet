@@ -10,19 +10,26 @@ import ./search { KeyState, Search }
 import ./store { Sight }
 import ./summary { Summary }
 
-// Returns the summaries by where they start, and also those that some folder lacks.
+// Returns the summaries by where they start, and also those that some folder has no file for. It
+// reads just one good copy of each.
 fn read_summaries(edit group: Group) -> (Map<Int, Summary>, List<Summary>) {
-  var starts = group.ask(store => store.summarized_pages()).flat_map(answer => answer.value)
-  starts.sort()
-  starts.dedup()
+  listings = group.ask(store => Set.of(store.summarized_pages()))
   var summaries = Map<Int, Summary>(), lacking = List<Summary>()
-  for batch in starts.chunks(history.batch_size) {
-    answers = group.ask(store => batch.map(start => store.read_summary(start)))
-    for index, start in batch {
-      holder = answers.first_where(answer => answer.value[index] is not none) else continue
-      summary = holder.value[index] else continue
-      summaries[start] = summary
-      if answers.any(answer => answer.value[index] is none) { lacking.push(summary) }
+  for listing in listings {
+    unread = listing.value.keys().filter(start => not summaries.has(start))
+    for batch in unread.chunks(history.batch_size) {
+      answers = group.ask(store => {
+        if store.label.id != listing.id { return List<Summary>() }
+        batch.filter_map(start => store.read_summary(start))
+      })
+
+      for answer in take answers {
+        for summary in take answer.value {
+          start = summary.start()
+          if listings.any(other => not other.value.has(start)) { lacking.push(summary) }
+          summaries[start] = summary
+        }
+      }
     }
   }
 
@@ -39,14 +46,16 @@ pub fn save_summaries(edit group: Group, summaries: [Summary]) {
   }
 }
 
-// Takes a search to the end of the list. `look` stands in for `history.look_closer`.
+// Takes a search to the end of the list. `recorded` is the group's frontier from before the walk,
+// and `look` stands in for `history.look_closer`.
 fn walk(
   edit group: Group,
+  take recorded: Slot,
   keys: [CommandKey],
   summaries: Map<Int, Summary>,
   look: fn(edit Group, Slot, Slot) -> Standing fails Failure,
 ) -> Search {
-  var frontier = group.frontier()
+  var frontier = recorded
   var search = Search(group.first_slot(), keys), reader = Reader(), position: Position = 1
   {
     loop {
@@ -90,9 +99,9 @@ fn walk(
 
 // Searches for a run that will go on to propose. What only the ballots show is put on record, so
 // that the run leaves no gap behind it.
-pub fn prepare(edit group: Group, keys: [CommandKey]) -> Search {
+pub fn prepare(edit group: Group, recorded: Slot, keys: [CommandKey]) -> Search {
   (summaries, lacking) = read_summaries(edit group)
-  var search = walk(edit group, keys, summaries, (folders, slot, frontier) => {
+  var search = walk(edit group, recorded, keys, summaries, (folders, slot, frontier) => {
     standing = history.look_closer(edit folders, slot, frontier)
     if standing is :decided(decision) { _ = folders.record(decision) }
 
@@ -116,7 +125,8 @@ pub fn find(edit group: Group, key: CommandKey) -> (KeyState, Bool) {
 
   var is_offered = false
   (summaries, _) = read_summaries(edit group)
-  search = walk(edit group, [key], summaries, (folders, slot, frontier) => {
+  recorded = group.frontier()
+  search = walk(edit group, recorded, [key], summaries, (folders, slot, frontier) => {
     standing = history.look_closer(edit folders, slot, frontier)
     if slot.position < frontier.position { return standing }
     :offered(highest, slips) = standing else return standing

@@ -4,7 +4,7 @@ import io
 import printf
 import system
 import ./entries { Cancel, CommandKey, Entry, Keyed }
-import ./group { Failure, Folder, Group }
+import ./group { Failure, Folder, Group, Listing }
 import ./history
 import ./inspector
 import ./lookup
@@ -12,6 +12,7 @@ import ./proposer { Proposer }
 import ./rebuild
 import ./repair
 import ./seal
+import ./search { Search }
 import ./setup
 import ./store { Store }
 
@@ -152,8 +153,21 @@ fn warn_of_troubles(group: Group) {
   for trouble in group.troubles() { warn(trouble) }
 }
 
-fn catch_up(edit group: Group) {
-  if not repair.catch_up(edit group) { warn("some folders are still behind, so run repair") }
+// Returns what the folders had beforehand.
+fn catch_up(edit group: Group) -> List<Listing> {
+  listings = group.list_records()
+  if not repair.catch_up(edit group, listings) {
+    warn("some folders are still behind, so run repair")
+  }
+
+  listings
+}
+
+// It lists the records just once, so that a short run with keys starts as soon as one without.
+fn start_keyed_run(edit group: Group, keys: [CommandKey]) -> Search {
+  listings = catch_up(edit group)
+  recorded = group.frontier_in(listings)
+  lookup.prepare(edit group, recorded, keys)
 }
 
 fn propose(edit group: Group, commands: [Text]) {
@@ -167,7 +181,7 @@ fn propose(edit group: Group, commands: [Text]) {
     Proposer.append.calls.size == commands.size and Console.print.calls.size == commands.size
   }
 
-  catch_up(edit group)
+  _ = catch_up(edit group)
   var slot = group.frontier(), proposer = Proposer()
   for text in commands {
     decision = proposer.append(edit group, slot, text)
@@ -192,8 +206,7 @@ fn propose_keyed(edit group: Group, commands: [Keyed]) {
 
   claim if succeeds { Console.print.calls.size == commands.size }
 
-  catch_up(edit group)
-  var search = lookup.prepare(edit group, commands.map(command => command.key))
+  var search = start_keyed_run(edit group, commands.map(command => command.key))
   var proposer = Proposer()
   for command in commands {
     own: Entry = :keyed(command)
@@ -221,8 +234,7 @@ fn cancel(edit group: Group, key: CommandKey) -> u8 {
       and (result == 0) == (decision.entry is :cancel(_))
   }
 
-  catch_up(edit group)
-  var search = lookup.prepare(edit group, [key]), proposer = Proposer()
+  var search = start_keyed_run(edit group, [key]), proposer = Proposer()
   decision = proposer.append_keyed(edit group, edit search, :cancel(Cancel { key }))
   Console.print(decision.line())
   lookup.save_summaries(edit group, search.take_summaries())

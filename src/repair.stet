@@ -1,14 +1,14 @@
 // Bringing folders up to date. Copying a decision's record is always safe, even without a majority.
 import ./entries { Position, Slot }
-import ./group { Group }
+import ./group { Answer, Group, Listing }
 import ./history { Reader, decision_in }
 import ./proposer { Proposer }
 import ./summary { Summarizer }
 
 // Copies the records that some folder lacks, newest first, going only by their names. So that a
 // long absence can't hold up a proposal, it returns false once it has taken a whole timeout.
-pub fn catch_up(edit group: Group) -> Bool {
-  var listings = group.ask(store => Set.of(store.recorded_positions()))
+pub fn catch_up(edit group: Group, listed: [Listing]) -> Bool {
+  var listings = listed.map(one => Answer { site: one.site, id: one.id, value: Set.of(one.value) })
   var lacking = Set<Position>()
   for listing in listings {
     for position in listing.value {

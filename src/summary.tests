@@ -65,8 +65,8 @@ type Harm = missing | damaged | misplaced
 test "a summary that's lost changes no answer, and comes back" with scenarios {
   set_time_limit(120s)
   harm = each(Harm.all)
-  place = each("c/", "")
-  mend = each("repair", "propose -k k1 -c x")
+  place = each("a/", "c/", "")
+  mend = each("repair", "propose -k k513 -c x")
   with_group(() => {
     write_records(2 * page_size + 1)
     expect run_command("repair a b c").exit_code == 0
@@ -82,13 +82,16 @@ test "a summary that's lost changes no answer, and comes back" with scenarios {
 
     harmed = all_files()
     for position in [1, 255, 257, 513] {
-      expect run_command("find -k k{position} b c") == line(position)
+      expect run_command("find -k k{position} a c") == line(position)
     }
 
-    expect run_command("find -k k254 b c") == not_found
+    expect run_command("find -k k254 a c") == not_found
     expect all_files() == harmed
     expect run_command("{mend} a b c").exit_code == 0
-    expect all_files() == whole
+
+    // A proposal goes by the files' names, unless it finds no good copy.
+    is_mended = mend == "repair" or harm is :missing or place == ""
+    expect all_files() == if is_mended { whole } else { harmed }
   })
 }
 

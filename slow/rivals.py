@@ -2,17 +2,20 @@
 """Measures how real rivals share the list, and fails if one waits over 2 s or gets under a fifth.
 
 Run it in an empty folder on a quiet machine, with the built program's path in PROGRAM. Each mix of
-short and long runs takes a minute, or as many seconds as the argument says.
+short and long runs takes a minute, or as many seconds as the argument says. A second argument,
+`keys`, gives every command a key.
 """
 import os
 import statistics
 import subprocess
 import sys
 import time
+import uuid
 from concurrent.futures import ThreadPoolExecutor
 
 PROGRAM = os.environ["PROGRAM"]
 SECONDS = float(sys.argv[1]) if len(sys.argv) > 1 else 60
+HAS_KEYS = sys.argv[2:] == ["keys"]
 MIXES = [(1, 1, 1), (5000, 5000, 5000), (5000, 5000), (1, 5000, 5000), (1, 1, 5000)]
 
 
@@ -20,7 +23,8 @@ def propose_until(end, run_length, folders):
     """Runs one rival, and returns how long each of its commands waited, even the unfinished one."""
     waits, last = [], time.monotonic()
     while last < end:
-        arguments = [PROGRAM, "propose", *["--command=x"] * run_length, *folders]
+        keys = [f"--key={uuid.uuid4()}" for _ in range(run_length if HAS_KEYS else 0)]
+        arguments = [PROGRAM, "propose", *keys, *["--command=x"] * run_length, *folders]
         with subprocess.Popen(arguments, stdout=subprocess.PIPE) as process:
             for _ in process.stdout:
                 now = time.monotonic()

@@ -29,10 +29,12 @@ class Proposer:
 
     def __init__(self, number):
         self.commands = [f"p{number}-{i}" for i in range(8)]
+        self.start("propose", *[f"--command={command}" for command in self.commands])
+
+    def start(self, *arguments):
         self.was_killed = False
-        options = [f"--command={command}" for command in self.commands]
         self.process = subprocess.Popen(
-            [PROGRAM, "--timeout=20s", "propose", *options, *FOLDERS],
+            [PROGRAM, "--timeout=20s", *arguments, *FOLDERS],
             stdout=subprocess.PIPE, stderr=subprocess.PIPE, text=True)
 
     def kill(self):
@@ -60,6 +62,39 @@ class Proposer:
             assert code == 3 or (self.was_killed and code == -signal.SIGKILL), (code, self.stderr)
 
 
+class KeyedProposer(Proposer):
+    """One process that proposes or cancels keys, which the processes around it use too."""
+
+    def __init__(self, number):
+        keys = [f"k{number + i}" for i in range(8)]
+        self.is_cancel = random.random() < 0.25
+        if self.is_cancel:
+            self.entries = [f"cancel of key {keys[-1]}"]
+            self.start("cancel", f"--key={keys[-1]}")
+        else:
+            self.entries = [f'"x" key {key}' for key in keys]
+            self.start("propose", *[f"--key={key}" for key in keys], *["--command=x"] * len(keys))
+
+    def check(self, lines):
+        line_of = {line.split()[-1]: line for line in lines}
+        expected, expected_code = [], 0
+        for entry in self.entries:
+            line = line_of.get(entry.split()[-1], "never decided")
+            is_own = line.split(" ", 1)[1] == entry
+            if is_own or self.is_cancel:
+                expected.append(line)
+            if not is_own:
+                expected_code = 4 if line in lines else None
+                break
+
+        reported, code = self.stdout.splitlines(), self.process.returncode
+        assert reported == expected[:len(reported)], ("told otherwise", reported, expected)
+        if code in (0, 4):
+            assert (code, reported) == (expected_code, expected), (code, reported, expected)
+        else:
+            assert code in (1, 3) or (self.was_killed and code == -signal.SIGKILL), (code, self.stderr)
+
+
 def strike(running):
     victim, folder = random.choice(running), random.choice(FOLDERS)
     disaster = random.choice(["freeze", "kill", "unplug", "empty"])
@@ -81,14 +116,14 @@ def strike(running):
         victim.process.send_signal(signal.SIGCONT)
 
 
-def main():
+def main(kind):
     run("init", *FOLDERS)
     proposers = []
     try:
         for _ in range(DISASTERS):
             running = [proposer for proposer in proposers if proposer.process.poll() is None]
             while len(running) < PROPOSERS:
-                proposers.append(Proposer(len(proposers)))
+                proposers.append(kind(len(proposers)))
                 running.append(proposers[-1])
             time.sleep(random.uniform(0, 0.05))
             strike(running)
@@ -105,9 +140,15 @@ def main():
     lines = log.splitlines()
     assert [int(line.split()[0]) for line in lines] == list(range(1, len(lines) + 1))
     assert run("inspect", *FOLDERS).count(" is decided: ") == len(lines)
+    keys = [line.split()[-1] for line in lines if " key " in line]
+    assert len(keys) == len(set(keys)), keys
     for proposer in proposers:
         proposer.check(lines)
     print(len(lines), "entries; exit codes:", [proposer.process.returncode for proposer in proposers])
 
 
-main()
+for kind in [Proposer, KeyedProposer]:
+    os.mkdir(kind.__name__)
+    os.chdir(kind.__name__)
+    main(kind)
+    os.chdir("..")

@@ -45,6 +45,7 @@ test "a frozen proposer holds up nobody with its key, and is then told the same 
       start = Clock.monotonic()
       result = run_command("{rival.command} b c")
       expect Clock.monotonic() - start < 1s
+      _ = tasks.sleep(1m)
       result
     })
 
@@ -82,6 +83,13 @@ test "a keyed try that loses its majority makes no promise, and can be repeated"
     (frozen, meanwhile) = freeze("{request.command} a b", step, () => empty("a"))
     if meanwhile is none { return }
     expect frozen.exit_code is 0 | 1 | 3
+    if frozen.exit_code == 1 {
+      expect frozen.stderr.ends_with("it isn't known whether key k is free\n")
+        or frozen.stderr.ends_with(
+          "this try didn't offer it there, but another with key k may have\n"
+        )
+    }
+
     if run_command("find -k k b c").exit_code != 4 { expect frozen.exit_code != 1 }
     expect run_command("{request.command} b c") == printed("1 {request.entry}")
     request.check(frozen, final_lines("b c"))

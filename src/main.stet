@@ -75,7 +75,7 @@ data Propose {
 }
 
 data KeyOption {
-  keys: List<cli.AnyText>,  // the command's key
+  keys: OneKey,  // the command's key
 }
 
 data Rebuild {
@@ -85,6 +85,10 @@ data Rebuild {
 
 type Commands = List<Text> where it.size > 0, "is required"
 type Folders = List<cli.File> where it.size > 0
+
+// It's a list, since a single option would let a second key silently replace the first.
+type OneKey = List<cli.AnyText> where it.size == 1, "has to be given once"
+
 type Timeout = Duration where it > 0s, "must be more than 0s"
 
 Options is cli.Cli { timeout as "-t --timeout DURATION", action as "COMMAND" }
@@ -107,12 +111,6 @@ fn exact_texts(arguments: [Text]) -> List<Text> {
 fn key_of(argument: cli.AnyText) -> CommandKey {
   CommandKey.of(argument.text())
     else fail Failure.refused("a key has to be 1 to 64 ASCII letters, digits or ._:-")
-}
-
-// The option is a list, since a single one would let a second key silently replace the first.
-fn only_key(option: KeyOption) -> CommandKey {
-  [argument] = option.keys else fail Failure.refused("give exactly one key")
-  key_of(argument)
 }
 
 fn pair_keys(keys: [cli.AnyText], texts: [Text]) -> List<Keyed> {
@@ -304,11 +302,11 @@ fn run(options: Options) -> u8 {
       }
     }
     :cancel(files, option) => {
-      key = only_key(option)
+      key = key_of(option.keys[0])
       return with_group(files, options.timeout, group => cancel(edit group, key))
     }
     :find(files, option) => {
-      key = only_key(option)
+      key = key_of(option.keys[0])
       return with_group(files, options.timeout, group => find(edit group, key))
     }
     :log(files) => with_group(files, options.timeout, group => print_log(edit group))

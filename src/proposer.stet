@@ -161,9 +161,10 @@ fn lost_majority(slot: Slot, own: Entry?, has_offered_own: Bool) -> Failure {
     return :in_doubt("{problem}; the proposal was offered there, and may yet be decided")
   }
 
-  // Another try with the same key may have offered it.
   if entry.key() is some(key) {
-    return :unavailable("{problem}; this try added nothing for key {key}")
+    return :unavailable(
+      "{problem}; this try didn't offer it there, but another with key {key} may have"
+    )
   }
 
   :unavailable("{problem}; the proposal won't be decided")

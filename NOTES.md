@@ -30,6 +30,11 @@
 - `propose`, `cancel` and `find` look for a key beyond a lost record too, where `log` stops. The
   first two recover that record from the ballots if a majority can, as `repair` does. A damaged
   record that no ballot explains counts as lost, even at the end of the list.
+- A page's summary stands in for its lost records, unless it has one of the run's keys. So a key can
+  be known to be free where `log` stops at a lost record.
+- `repair` and `rebuild` write any missing or damaged summary, and don't report it. `propose` with
+  keys and `cancel` spend up to one timeout on missing ones. Runs without keys write none.
+- `cancel` and `find` take exactly one key, and a key may start with a dash.
 - `find` exits with 3 for any offer of its key at the open position, even an outbid one or a cancel.
   If the open offers have other keys, it exits with 4 only if a majority show no offer at the next
   position, and else with 1. With 3 and 4, standard error names only the folders that failed.

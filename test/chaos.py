@@ -92,7 +92,8 @@ class KeyedProposer(Proposer):
         if code in (0, 4):
             assert (code, reported) == (expected_code, expected), (code, reported, expected)
         else:
-            assert code in (1, 3) or (self.was_killed and code == -signal.SIGKILL), (code, self.stderr)
+            is_killed = self.was_killed and code == -signal.SIGKILL
+            assert code in (1, 3) or is_killed, (code, self.stderr)
 
 
 def strike(running):

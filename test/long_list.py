@@ -1,5 +1,5 @@
 #!/usr/bin/env python3
-"""Takes a list of 50,000 keyed entries through propose, cancel and find. It runs in an empty folder.
+"""Takes 50,000 keyed entries through propose, cancel and find. It runs in an empty folder.
 
 It writes the records itself, which is far quicker than proposing them. slow/keys.py has the times.
 """
@@ -16,7 +16,8 @@ PAGE_SIZE = 256
 
 def check(exit_code, output, *arguments):
     done = subprocess.run(
-        [PROGRAM, "--timeout=1m", *arguments, "a", "b"], capture_output=True, text=True, timeout=300)
+        [PROGRAM, "--timeout=1m", *arguments, "a", "b"],
+        capture_output=True, text=True, timeout=300)
     assert (done.returncode, done.stdout) == (exit_code, output), (arguments[:3], done.stderr)
 
 
@@ -53,7 +54,7 @@ for position in [1, PAGE_SIZE, PAGE_SIZE + 1, ENTRIES]:
 check(4, "", "find", "-k", "new")
 check(0, f"{ENTRIES + 2} cancel of key new\n", "cancel", "-k", "new")
 
-# This run has keys on every page.
-repeated = range(1, ENTRIES, 10)
+# A long run is repeated, whose keys are on summarized pages and on the last one.
+repeated = range(ENTRIES - 10_000, ENTRIES, 2)
 keys = [f"--key={key(position)}" for position in repeated]
 check(0, "".join(map(line, repeated)), "propose", *keys, *["--command=x"] * len(keys))

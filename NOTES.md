@@ -1,12 +1,12 @@
 # Notes
 
 ## Open questions
-- **What does `find` say of an offer that it sees without a majority?** We assume 1 and not 3, since
-  those folders can't tell that the list ends there.
+None.
 
 ## Rules that must always hold
 1. No two processes ever decide different commands for one position, even while a newly labeled
-   folder is being emptied. README.md says which losses are outside this promise.
+   folder is being emptied, or ballots are being pruned. README.md says which losses are outside
+   this promise.
 2. A proposer adopts the highest-ballot value that it finds before offering its own.
 3. Without a majority of folders, nothing new is decided.
 4. An emptied folder can't vote until it's rebuilt.
@@ -19,7 +19,12 @@
    a cancelled command is never decided.
 10. Whoever is told a key's entry is told the same one, even after a power cut.
 11. `find` changes no file, and never exits with 4 for a key that was decided before it began.
-12. An earlier release may refuse a list that has keys, but never alters its entries.
+12. An earlier release may refuse a list that has keys, but never alters its entries. It never votes
+    in a folder that has been pruned, even if it was running already.
+13. `log` and `find` print the same before and after pruning, even if it's killed partway.
+14. A position's ballots are removed only once every voting folder has a record of it that would
+    survive a power cut.
+15. A folder never votes on a position that it has pruned, even if it loses the record.
 
 ## Other rules
 - A command is any UTF-8 text, and other bytes are refused. Proposing the same text twice without a
@@ -38,6 +43,7 @@
 - `find` exits with 3 for any offer of its key at the open position, even an outbid one or a cancel.
   If the open offers have other keys, it exits with 4 only if a majority show no offer at the next
   position, and else with 1. With 3 and 4, standard error names only the folders that failed.
+  Without a majority it exits with 1, even if it sees an offer of the key.
 - A proposer that's outbid pauses at random and tries again for as long as it has a majority. Its
   first round at a position is 1, plus the number of positions that it has lost in a row.
 - A run that has met a rival rests before each of its next three commands, for four times as long as
@@ -76,5 +82,15 @@
 - Folders are numbered in the order that `init` was given them. `rebuild` replaces the one that's
   absent, which means that it isn't named or doesn't answer, so name all that are still in use. If
   several are absent it needs `--number`. It's safe to run again.
-- Nothing is ever cleaned up, and a killed process may leave a hidden draft, which is ignored. Other
-  files in a folder's top are left alone.
+- `repair --prune` goes by the voters at the end of the list, so it needs no folder that has been
+  replaced. It names each absent one on a line of its own, even on an empty list.
+- If a folder fails during the removal, the others are still pruned.
+- A position counts as pruned in a folder from before its first file is removed. So `inspect` shows
+  none of the ballot files that a killed prune or a late proposer left there. The next prune removes
+  them.
+- If none of the named folders has a pruned position's record, the position has lost its record,
+  even at the end of the list. Only a majority that hasn't pruned it can recover it. A proposer that
+  gets there names the record as damaged.
+- Only `repair --prune` cleans up. It removes all that's in a pruned position's directories, even
+  damaged and hidden files. Elsewhere a killed process may leave a hidden draft, which is ignored.
+  Other files in a folder's top are left alone.

@@ -40,25 +40,26 @@ pub fn decision_in(copies: [Answer<Record>]) -> Decision? {
 
 // Returns the slips of the folders that could vote on the slot.
 pub fn replies_in(slot: Slot, sights: [Answer<Sight>]) -> List<Reply> {
-  // A damaged file may be a higher ballot, so a folder that has one is no witness.
+  // A damaged or pruned file may be a higher ballot, so a folder that has one is no witness.
   claim every reply in result {
     slot.voters.has(reply.folder) and any sight in sights {
       sight.id == reply.folder
         and sight.value.slips == reply.slips
         and sight.value.lone == reply.lone
         and sight.value.damaged.size == 0
+        and not sight.value.is_pruned
     }
   }
 
   // Every other voter is heard.
   claim every sight in sights {
-    if slot.voters.has(sight.id) and sight.value.damaged.size == 0 {
+    if slot.voters.has(sight.id) and sight.value.damaged.size == 0 and not sight.value.is_pruned {
       result.has(Reply { folder: sight.id, slips: sight.value.slips, lone: sight.value.lone })
     }
   }
 
   sights
-    .filter(sight => slot.voters.has(sight.id) and sight.value.damaged.is_empty())
+    .filter(sight => slot.voters.has(sight.id) and sight.value.shows_every_ballot())
     .map(sight => Reply { folder: sight.id, slips: sight.value.slips, lone: sight.value.lone })
 }
 
@@ -104,7 +105,8 @@ pub fn look_closer(edit group: Group, slot: Slot, frontier: Slot) -> Standing {
       :decided(Decision.confirmed(slot, ballot, entry, witnesses))
     }
     :open(:outbid(_, entry, _) | :minority(_, entry)) => :offered(entry, paxos.slips_of(replies))
-    :open(_) if position < frontier.position => fail lost_record(position)
+    :open(_) if position < frontier.position or sights.any(sight => sight.value.is_pruned) =>
+      fail lost_record(position)
     :open(:too_few_folders) =>
       fail Failure.unavailable("{slot.quorum_needed()}, so the list may be longer")
     :open(:untouched | :only_claimed) => :vacant

@@ -81,6 +81,19 @@ fn explain_doubt(doubt: Doubt, slot: Slot, replies: [Reply]) -> Text {
   }
 }
 
+// Says what shows that the position was decided, in case its records and ballots don't.
+fn Evidence.reason_it_is_lost(self, last: Int) -> Text? {
+  sign = if @position < last {
+    "Position {last} has a record, so this one"
+  } else if @sights.any(sight => sight.value.is_pruned) {
+    "Its ballots were pruned in {@folders_where(sight => sight.value.is_pruned)}, so it"
+  } else {
+    return none
+  }
+
+  "{sign} was decided, but these files don't prove how."
+}
+
 type Finding = decided(Decision) | open | lost | contradictory
 
 // `slot` is none if an earlier position is unknown, since that one may have changed the voters.
@@ -100,9 +113,9 @@ fn Evidence.explain(self, slot: Slot?, last: Int) -> (Finding, Text) {
     return (:decided(record), "Its decision is on record in {@recorders_of(record)}.")
   }
 
-  lost = "Position {last} has a record, so this one was decided, but these files don't prove how."
+  lost = @reason_it_is_lost(last)
   known = slot else {
-    if @position < last { return (:lost, lost) }
+    if lost is some(reason) { return (:lost, reason) }
     return (:open, "Its voters depend on an earlier position, which isn't known.")
   }
 
@@ -116,7 +129,7 @@ fn Evidence.explain(self, slot: Slot?, last: Int) -> (Finding, Text) {
         "It has no record, but a majority ({majority}) hold ballot {ballot.name()}'s offer and no higher ballot.",
       )
     }
-    :open(_) if @position < last => (:lost, lost)
+    :open(_) if lost is some(reason) => (:lost, reason)
     :open(doubt) => (:open, explain_doubt(doubt, known, replies))
   }
 }

@@ -158,8 +158,7 @@ fn is_last(edit group: Group, slot: Slot, highest: Entry) -> Bool {
   })
 }
 
-// A damaged file may be an offer, so its folder doesn't count.
 fn has_majority(voters: [Id], sights: [Answer<Sight>]) -> Bool {
-  whole = sights.filter(sight => sight.value.damaged.is_empty())
+  whole = sights.filter(sight => sight.value.shows_every_ballot())
   paxos.is_majority(voters, whole.map(sight => sight.id))
 }

@@ -26,7 +26,14 @@ fn exchange(edit group: Group, slot: Slot, slip: Slip) -> (Decision?, List<Reply
   answers = group.ask(store => {
     if store.read_record(slot.position) is :held(decision) { return Response.record(decision) }
     if not slot.voters.has(store.label.id) { fail Trouble.not_a_voter }
-    Response.slips(store.exchange(slot.position, slip))
+    if store.unless_pruned(slot.position, () => store.exchange(slot.position, slip))
+        is some(slips) {
+      return Response.slips(slips)
+    }
+
+    // The record came before the pruning, so it's there now unless it's lost.
+    :held(decision) = store.read_record(slot.position) else fail store.record_damage(slot.position)
+    Response.record(decision)
   })
 
   var records = List<Decision>(), replies = List<Reply>()

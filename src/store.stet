@@ -4,13 +4,16 @@
 //     store-ID/ballots/intact           an empty file that's made with the label, and never again
 //     store-ID/ballots/7/2-123.claim    proposer 123's claim for round 2 of position 7
 //     store-ID/ballots/7/2-123.offer    its offer in that round
+//     store-ID/ballots/pruned/5         an empty file: the ballots up to position 5 may be gone
 //     store-ID/mirror/...               a second box, with the same files as ballots/
 //     store-ID/decided/7                the record of position 7's decision
 //     store-ID/summaries/257            the keys of the page of the list that starts there
 //
-// A ballot file is written once, by its own proposer, and is never replaced or removed. Anybody who
-// knows a decision may write its record, and they all write the same bytes. So it is with
-// summaries.
+// A ballot file is written once, by its own proposer, and is never replaced. Anybody who knows a
+// decision may write its record, and they all write the same bytes. So it is with summaries.
+//
+// A ballot file is removed only after both boxes have a mark in pruned/ that covers it. So whoever
+// reads a position's ballots, and finds no such mark afterward, has missed none.
 //
 // A removal such as `rm -rf` finishes one box before it starts the other. So as long as both still
 // have `intact`, one of them has lost nothing. Nobody can tell which, so everybody uses both.
@@ -58,6 +61,7 @@ pub fn Trouble.describe(self) -> Text {
 
 const label_file = "label"
 const intact_file = "intact"
+const marks_directory = "pruned"
 
 // Returns the path of something in the store.
 fn Label.path_of(self, part: Str) -> Text { "store-{@id}/{part}" }
@@ -305,6 +309,30 @@ pub fn Store.exchange(self, position: Position, slip: Slip) -> List<Slip> {
   union(lists)
 }
 
+fn BallotBox.marks(self) -> List<Position> {
+  names = @ballots.list_names(marks_directory) catch io.Error { reason: :missing, .. } { return [] }
+  positions_named(names)
+}
+
+fn Store.has_pruned(self, position: Position) -> Bool {
+  @boxes.any(box => box.marks().any(last => position <= last))
+}
+
+// Does some work on a position's ballots. It returns none if they're pruned by the time that it
+// ends, since it may then have missed some, or failed for want of them.
+pub fn Store.unless_pruned<R: Owned>(
+  self,
+  position: Position,
+  work: fn() -> R fails Trouble | io.Error,
+) -> R? {
+  value = work() catch e {
+    if @has_pruned(position) { return none }
+    fail e
+  }
+
+  if @has_pruned(position) { none } else { value }
+}
+
 // What a folder has for a position's decision.
 pub type Record = held(Decision) | absent | damaged
 
@@ -323,6 +351,10 @@ pub fn Store.read_record(self, position: Position) -> Record {
   }
 }
 
+pub fn Store.record_damage(self, position: Position) -> Trouble {
+  :damaged(@label.path_of("decided/{position}"))
+}
+
 // Makes the record durable. It replaces a damaged one, but never one that says something else.
 pub fn Store.write_record(self, decision: Decision) {
   // The record is durable before it gets its name.
@@ -331,7 +363,7 @@ pub fn Store.write_record(self, decision: Decision) {
   name = "{decision.slot.position}"
   match @read_record(decision.slot.position) {
     :held(held) if held == decision => @decided.sync()
-    :held(_) => fail Trouble.damaged(@label.path_of("decided/{name}"))
+    :held(_) => fail @record_damage(decision.slot.position)
     :absent | :damaged => @decided.rename(write_draft(@decided, name, seal(decision)), name)
   }
 }
@@ -367,8 +399,18 @@ pub fn Store.write_summary(self, summary: Summary) {
 }
 
 // All that a folder has for a position. `damaged` names the ballot files that can't be read.
-// `lone` has those of the offers that are in one box and not in the other.
-pub data Sight { record: Record, slips: List<Slip>, damaged: List<Text>, lone: List<Slip> = [] }
+// `lone` has those of the offers that are in one box and not in the other. A position that
+// `is_pruned` was decided, and shows no ballot files.
+pub data Sight {
+  record: Record,
+  slips: List<Slip>,
+  damaged: List<Text>,
+  lone: List<Slip> = [],
+  is_pruned: Bool = false,
+}
+
+// A ballot file that's damaged or pruned may have been the highest, or an offer.
+pub fn Sight.shows_every_ballot(self) -> Bool { @damaged.is_empty() and not @is_pruned }
 
 data BoxSight { slips: List<Slip>, damaged: List<Text> }
 
@@ -462,8 +504,7 @@ spec fn Store.has_observed(self, position: Position, sights: [BoxSight]) -> Bool
   }
 }
 
-// Reads a position without changing it.
-pub fn Store.observe(self, position: Position) -> Sight {
+fn Store.observe_boxes(self, position: Position) -> Sight {
   // It merges what each box showed for this position.
   claim if succeeds {
     last merge(_, sights) returned sight
@@ -480,4 +521,10 @@ pub fn Store.observe(self, position: Position) -> Sight {
   }
 
   merge(@read_record(position), sights)
+}
+
+// Reads a position without changing it.
+pub fn Store.observe(self, position: Position) -> Sight {
+  @unless_pruned(position, () => @observe_boxes(position))
+    else Sight { record: @read_record(position), slips: [], damaged: [], is_pruned: true }
 }

@@ -78,6 +78,27 @@ test "a claim or a damaged file counts in whichever box it is" {
   expect exchange(1, claim_by(8)) fails Trouble.damaged("store-5/{box}/1/junk")
 }
 
+test "a mark in either box hides the ballots up to its position, and no others" {
+  create("a", label)
+  for position in [9, 10, 11] { _ = exchange(position, claim_by(8)) }
+  Fs.files["a/store-5/ballots/9/junk"] = []
+  box = each("ballots", "mirror")
+  for last in [2, 10] { Fs.files["a/store-5/{box}/pruned/{last}"] = [] }
+  pruned = Sight { record: :absent, slips: [], damaged: [], is_pruned: true }
+  expect observe(9) == pruned and observe(10) == pruned
+  expect observe(11) == Sight { record: :absent, slips: [claim_by(8)], damaged: [] }
+}
+
+test "work on ballots is void if they're marked during it, even if it fails" {
+  create("a", label)
+  has_failed = each(false, true)
+  expect visit("a", store => store.unless_pruned(1, () => {
+    Fs.files["a/store-5/mirror/pruned/1"] = []
+    if has_failed { fail Trouble.damaged("file") }
+    true
+  })).1 is none
+}
+
 test "a record replaces a damaged one, but not a different one" {
   create("a", label)
   expect record_at(10) == :absent
@@ -194,6 +215,19 @@ test "a disk error is never taken for a missing label, ballot or record" {
 
     expect slips == [offer, claim_by(9)]
   }
+}
+
+test "a disk error is never taken for a missing mark" {
+  create("a", label)
+  Fs.files["a/store-5/{each("ballots", "mirror")}/pruned/1"] = []
+  call = each(0..=last_call)
+  Disk.failing_calls = [call]
+  sight = observe(1) catch io.Error(_) {
+    expect call < last_call
+    return
+  }
+
+  expect sight.is_pruned
 }
 
 test "a write is durable even if it builds on one that stopped halfway" {

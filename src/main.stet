@@ -26,7 +26,7 @@ claim never uses entries.Decision.confirmed except [
 ]
 
 claim never uses seal.unseal except [
-  store.read_label,
+  store.parse_label,
   store.BallotBox.read_slip,
   Store.read_record,
   Store.read_summary,

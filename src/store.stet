@@ -89,9 +89,16 @@ fn open(path: Path) -> io.Folder {
   io.Folder.open_to_edit(path) catch io.Error { reason: :missing, .. } { fail Trouble.missing }
 }
 
+// The label of a folder that has been pruned ends in a zero byte.
+fn sealed_part(label: [u8]) -> [u8] { label.strip_suffix("\0") else label }
+
+fn parse_label(file: [u8]) -> Label {
+  unseal<Label>(sealed_part(file)) else fail Trouble.damaged(label_file)
+}
+
 fn read_label(folder: io.Folder) -> Label {
   file = folder.read(label_file) catch io.Error { reason: :missing, .. } { fail Trouble.unlabeled }
-  unseal<Label>(file) else fail Trouble.damaged(label_file)
+  parse_label(file)
 }
 
 // True if the folder may be given a label. One with a damaged label has to be emptied first.
@@ -312,6 +319,40 @@ pub fn Store.exchange(self, position: Position, slip: Slip) -> List<Slip> {
 fn BallotBox.marks(self) -> List<Position> {
   names = @ballots.list_names(marks_directory) catch io.Error { reason: :missing, .. } { return [] }
   positions_named(names)
+}
+
+// An earlier release looks for no marks, but it takes a longer label for damage, even in the middle
+// of a visit. The file grows in place, since a new one could land in a folder that was emptied.
+fn Store.shut_out_earlier_releases(self) {
+  file = @top.open_to_write(label_file, create: false)
+  contents = file.read_all()
+  if parse_label(contents) != @label { fail Trouble.unlabeled }
+  file.resize(sealed_part(contents).size + 1)
+  file.sync()
+}
+
+// A mark is never replaced, so a slow process can't lower it.
+fn BallotBox.add_mark(self, last: Position) {
+  @ballots.make_folders(marks_directory)
+  path = "{marks_directory}/{last}"
+  _ = @ballots.create_new(path, replacing: none) catch io.Error { reason: :exists, .. } {}
+  @ballots.sync(path)
+  @ballots.sync(marks_directory)
+  for earlier in @marks() {
+    if earlier < last {
+      @ballots.remove("{marks_directory}/{earlier}", durable: false)
+    }
+  }
+}
+
+// Shows that a folder will never again vote on the positions up to `last`.
+pub type Mark { folder: Id, last: Position }
+
+// Every voter has to have durable records of the positions up to `last`.
+pub fn Store.mark_as_pruned(self, last: Position) -> Mark {
+  @shut_out_earlier_releases()
+  for box in @boxes { box.add_mark(last) }
+  Mark { folder: @label.id, last }
 }
 
 fn Store.has_pruned(self, position: Position) -> Bool {

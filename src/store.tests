@@ -99,6 +99,55 @@ test "work on ballots is void if they're marked during it, even if it fails" {
   })).1 is none
 }
 
+fn mark(last: Position) -> Mark { visit("a", store => store.mark_as_pruned(last)).1 }
+
+test "marks survive a power loss, are never lowered, and don't pile up" {
+  create("a", label)
+  for last in [2, 10, 10, 9] { _ = mark(last) }
+  Disk.restart(each(0..9))
+  expect observe(10).is_pruned and not observe(11).is_pruned
+  _ = mark(11)
+  expect Fs.files.keys().filter(path => path.contains("/pruned/")).sorted()
+    == ["a/store-5/ballots/pruned/11", "a/store-5/mirror/pruned/11"]
+}
+
+// This is how every earlier release reads a label, both before and after its work in a folder.
+fn earlier_release_can_vote() -> Bool { unseal<Label>(Fs.files["a/label"]) is not none }
+
+test "a mark shuts out earlier releases, but doesn't disturb a visit of this one" {
+  create("a", label)
+  expect earlier_release_can_vote()
+  expect visit("a", _ => mark(1)).0 == label
+  _ = mark(2)
+  Disk.restart(each(0..9))
+  expect not earlier_release_can_vote()
+  expect Fs.files["a/label"] == concat([seal(label), "\0"])
+}
+
+test "a power cut while marking spoils no label, and loses no earlier mark" {
+  create("a", label)
+  had_mark = each(false, true)
+  if had_mark { _ = mark(1) }
+  Disk.garbles_torn_writes = true
+  changes = each(0..=last_call)
+  Disk.power_loss_after = changes
+  _ = mark(2) catch io.Error(_) { expect changes < last_call }
+  Disk.restart(each(0..9))
+  if observe(1).is_pruned { expect not earlier_release_can_vote() } else { expect not had_mark }
+}
+
+test "marking doesn't bring back a label, or touch the one that took its place" {
+  create("a", label)
+  successor = each(none, some(Label { ..label, id: 9 }))
+  expect visit("a", store => {
+    io.remove("a/label")
+    if successor is some(new) { create("a", new) }
+    store.mark_as_pruned(1)
+  }) fails _
+
+  expect Fs.files.get("a/label")?.utf8_lossy() == successor.map(new => seal(new))
+}
+
 test "a record replaces a damaged one, but not a different one" {
   create("a", label)
   expect record_at(10) == :absent

@@ -220,6 +220,16 @@ pub fn Group.note_non_voters(edit self, slot: Slot) {
   }
 }
 
+// Returns the numbers of the slot's voters that none of the folders has been seen to be.
+pub fn Group.absent_voters(self, slot: Slot) -> List<Int> {
+  var numbers = List<Int>()
+  for index, voter in slot.voters {
+    if not @sites.any(site => site.label?.id == voter) { numbers.push(index + 1) }
+  }
+
+  numbers
+}
+
 pub fn Group.troubles(self) -> List<Text> {
   @sites.filter_map(site => "{site.folder.name} {(try site.trouble).describe()}")
 }

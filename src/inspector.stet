@@ -163,11 +163,7 @@ fn describe_folders(group: Group, slot: Slot?, print: fn(Str)) {
   }
 
   open = slot else return
-  for index, voter in open.voters {
-    if not group.sites.any(site => site.label?.id == voter) {
-      print("  Folder {index + 1} is absent.")
-    }
-  }
+  for number in group.absent_voters(open) { print("  Folder {number} is absent.") }
 }
 
 // Prints a report, which ends with the first open position and then the folders. It fails at the

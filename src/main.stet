@@ -3,12 +3,13 @@ import cli
 import io
 import printf
 import system
-import ./entries { Cancel, CommandKey, Entry, Keyed }
+import ./entries { Cancel, CommandKey, Entry, Keyed, Position, Slot }
 import ./group { Failure, Folder, Group, Listing }
 import ./history
 import ./inspector
 import ./lookup
 import ./proposer { Proposer }
+import ./prune
 import ./rebuild
 import ./repair
 import ./seal
@@ -51,6 +52,8 @@ claim never uses files except [
   store.BallotBox.write_slip,
   Store.write_record,
   Store.write_summary,
+  Store.mark_as_pruned,
+  Store.remove_ballots,
 ]
 
 // Agrees with other processes on one list of commands, through a majority of storage folders.
@@ -66,7 +69,7 @@ type Action =
   | find(folders: Folders, KeyOption)    // print a key's entry
   | log(folders: Folders)                // print the list
   | inspect(folders: Folders)            // explain why each position is decided or open
-  | repair(folders: Folders)             // bring folders up to date, and finish a stopped ballot
+  | repair(folders: Folders, Repair)     // bring folders up to date, and finish a stopped ballot
   | rebuild(folders: Folders, Rebuild)   // put a blank folder in a lost one's place
 
 data Propose {
@@ -76,6 +79,10 @@ data Propose {
 
 data KeyOption {
   keys: OneKey,  // the command's key
+}
+
+data Repair {
+  should_prune: Bool,  // then remove the ballot files of the decided entries
 }
 
 data Rebuild {
@@ -94,6 +101,7 @@ type Timeout = Duration where it > 0s, "must be more than 0s"
 Options is cli.Cli { timeout as "-t --timeout DURATION", action as "COMMAND" }
 Propose is cli.Cli { commands as "-c --command TEXT", keys as "-k --key KEY" }
 KeyOption is cli.Cli { keys as "-k --key KEY" }
+Repair is cli.Cli { should_prune as "--prune" }
 Rebuild is cli.Cli { into as "--into FOLDER", number as "--number N" }
 
 fn folder_of(file: cli.File) -> Folder {
@@ -260,7 +268,8 @@ fn print_log(edit group: Group) {
   if open is some(position) { warn("position {position} has an offer, and is still open") }
 }
 
-fn repair_all(edit group: Group) {
+// Returns the slot after the entries that it counted.
+fn repair_all(edit group: Group) -> Slot {
   done = repair.repair(edit group)
   for decision in done.settled { Console.print("Settled {decision.line()}.") }
   for site, count in done.copied {
@@ -274,6 +283,22 @@ fn repair_all(edit group: Group) {
   Console.print(
     "Every folder is up to date, with {(done.next.position - 1).with_noun("entry", "entries")}."
   )
+
+  done.next
+}
+
+// Returns the exit code.
+fn repair_and_prune(edit group: Group) -> u8 {
+  next = repair_all(edit group)
+  absent = group.absent_voters(next)
+  for number in absent { warn("folder {number} is absent") }
+  if not absent.is_empty() { return 1 }
+
+  last = Position.of(next.position - 1) else return 0
+  prune.prune(edit group, last, next.voters)
+  if not group.troubles().is_empty() { fail Failure.unavailable("not every folder was pruned") }
+  Console.print("Pruned the ballots up to position {last}.")
+  0
 }
 
 fn rebuild_folder(files: [cli.File], request: Rebuild, timeout: Duration) {
@@ -314,7 +339,9 @@ fn run(options: Options) -> u8 {
       var group = Group.open(files.map(folder_of), options.timeout)
       inspector.inspect(edit group, line => Console.print(line))
     }
-    :repair(files) => with_group(files, options.timeout, group => repair_all(edit group))
+    :repair(files, request) if request.should_prune =>
+      return with_group(files, options.timeout, group => repair_and_prune(edit group))
+    :repair(files, _) => _ = with_group(files, options.timeout, group => repair_all(edit group))
     :rebuild(files, request) => rebuild_folder(files, request, options.timeout)
   }
 

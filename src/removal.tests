@@ -132,6 +132,16 @@ test "folders without mirrors still vote, also beside new ones" with scenarios {
   })
 }
 
+test "folders without mirrors can be pruned as they are" with scenarios {
+  with_tool(() => {
+    write_folders_without_mirrors()
+    expect run_command("repair --prune a b c").stdout.ends_with("up to position 1.\n")
+    expect files_in("/ballots/1/").is_empty() and files_in("/mirror/").is_empty()
+    expect run_command("propose -c two b c") == printed("2 \"two\"\n")
+    expect run_command("log a c") == printed("1 \"one\"\n2 \"two\"\n")
+  })
+}
+
 test "a copy of a folder without a mirror is refused" with scenarios {
   with_tool(() => {
     write_folders_without_mirrors()

@@ -346,13 +346,48 @@ fn BallotBox.add_mark(self, last: Position) {
 }
 
 // Shows that a folder will never again vote on the positions up to `last`.
-pub type Mark { folder: Id, last: Position }
+pub type Mark { pub readonly folder: Id, pub readonly last: Position }
 
 // Every voter has to have durable records of the positions up to `last`.
 pub fn Store.mark_as_pruned(self, last: Position) -> Mark {
   @shut_out_earlier_releases()
   for box in @boxes { box.add_mark(last) }
   Mark { folder: @label.id, last }
+}
+
+// Removes the ballots up to `last`, but stops once that has taken `patience`. Returns true if it
+// got to the end.
+fn BallotBox.remove_ballots(self, last: Position, patience: Duration) -> Bool {
+  positions = positions_named(@ballots.list_names()).filter(position => position <= last)
+  deadline = Clock.monotonic() + patience
+  for position in positions {
+    // An outage can leave a position with more files than one visit has time for.
+    for name in @ballot_names(position) {
+      @ballots.remove_tree("{position}/{name}", durable: false)
+      if Clock.monotonic() > deadline { return false }
+    }
+
+    @ballots.remove_tree("{position}", durable: false) catch io.Error { reason: :not_empty, .. } {
+      return false  // A late proposer has just added a file.
+    }
+
+    if Clock.monotonic() > deadline { return false }
+  }
+
+  true
+}
+
+// Spends about `patience` on removing each box's marked ballots. Returns true if they're all gone.
+pub fn Store.remove_ballots(self, mark: Mark, patience: Duration) -> Bool {
+  proved require mark.folder == @label.id
+
+  var is_done = true
+  for box in @boxes {
+    if not box.remove_ballots(mark.last, patience) { is_done = false }
+    box.ballots.sync()
+  }
+
+  is_done
 }
 
 fn Store.has_pruned(self, position: Position) -> Bool {

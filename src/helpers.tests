@@ -67,6 +67,8 @@ pub fn records_of(folder: Str) -> List<Text?> {
     .map(path => read_file(path))
 }
 
+pub fn ballot_files() -> List<Text> { files_in(".claim") + files_in(".offer") }
+
 // Returns the path for another file among a folder's ballots for position 1.
 pub fn ballot_file(folder: Str, name: Str) -> Text {
   sibling = files_in("/ballots/1/").filter(path => path.starts_with("{folder}/"))[0]
@@ -85,16 +87,27 @@ pub fn decided_in(report: Str) -> Text {
 
 pub fn move(from: Path, to: Path) { main_host().run_function(() => io.rename(from, to)) }
 
-// These are more file operations than any command here makes, without keys and with them.
+// These are more file operations than any command here makes: plain, with keys, and a prune.
 pub const last_step = 400
 pub const last_keyed_step = 750
+pub const last_prune_step = 900
+
+fn last_step_of(command: Str) -> Int {
+  if command.contains("--prune") { return last_prune_step }
+  if command.contains(" -k ") { last_keyed_step } else { last_step }
+}
 
 // Freezes a command before one of its file operations, and runs `meanwhile` if it got that far.
 pub fn freeze<T>(command: Str, step: Int, meanwhile: concurrent fn() -> T) -> (CommandResult, T?) {
   results = sim.pause_at_file_operation(step, 1h, () => run_command(command), _ => meanwhile())
-  last = if command.contains(" -k ") { last_keyed_step } else { last_step }
-  if step == last { expect results.1 is none }
+  if step == last_step_of(command) { expect results.1 is none }
   results
+}
+
+// Kills a command before one of its file operations, unless it ends first.
+pub fn kill(command: Str, step: Int) {
+  results = sim.pause_at_file_operation(step, 1h, () => run_command(command), sim.kill)
+  if step == last_step_of(command) { expect results.1 is none }
 }
 
 pub fn finish(process: HostProcess) -> CommandResult {

@@ -1,7 +1,7 @@
 // Compares any series of commands and losses with a model that's written from the spec: a list that
 // grows only when two of the three folders are both present and intact, and has each key once.
 import server/scenarios { power_loss, run_command }
-import ./helpers { decided_in, empty, with_group }
+import ./helpers { ballot_files, decided_in, empty, with_group }
 
 type Unit = a | b | c
 
@@ -12,6 +12,7 @@ type Step =
   | propose(away: Unit?)
   | keyed(request: Request, key: Name, away: Unit?)
   | repair(away: Unit?)
+  | prune(away: Unit?)
   | lose(Unit)
   | rebuild(Unit)
   | cut_power
@@ -72,6 +73,19 @@ fn Model.run(edit self, step: Step) {
     :repair(away) => {
       is_whole = present(away).all(unit => not @emptied.has(unit))
       expect run_command("repair {names(away)}").exit_code == if is_whole { 0 } else { 1 }
+    }
+    :prune(away) => {
+      before = ballot_files()
+      result = run_command("repair --prune {names(away)}")
+      is_whole = away is none and @emptied.is_empty()
+      expect result.exit_code == if is_whole { 0 } else { 1 }
+      expect result.stdout.ends_with("Pruned the ballots up to position {@list.size}.\n")
+        == (is_whole and not @list.is_empty())
+      if is_whole {
+        expect ballot_files().all(path => path.contains("/{@list.size + 1}/"))
+      } else {
+        expect Set.of(ballot_files()).has_all(Set.of(before))
+      }
     }
     :lose(unit) => {
       empty(unit.name)

@@ -1,8 +1,8 @@
 import io
 import server/scenarios { CommandResult, main_host, run_command, write_file }
 import ./helpers {
-  all_files, ballot_file, empty, files_in, is_emptied, printed, remove_all, remove_ballots, stopped,
-  with_group, with_tool,
+  all_files, ballot_file, ballot_files, empty, files_in, is_emptied, printed, remove_all,
+  remove_ballots, stopped, with_group, with_tool,
 }
 
 fn up_to_date(entries: Int) -> Text {
@@ -12,8 +12,6 @@ fn up_to_date(entries: Int) -> Text {
 fn pruned(last: Int) -> Text {
   "{up_to_date(last)}Pruned the ballots up to position {last}.\n"
 }
-
-fn ballot_files() -> List<Text> { files_in(".claim") + files_in(".offer") }
 
 test "the ticket's session" with scenarios {
   with_group(() => {

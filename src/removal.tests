@@ -75,6 +75,23 @@ test "at every point of any removal, a folder either remembers its votes or is n
   })
 }
 
+test "at every point of any removal, a pruned folder has the record or doesn't vote"
+    with scenarios {
+  set_time_limit(120s)
+  leaves_directories = each(false, true)
+  with_group(() => {
+    // The replaced folder c has seen nothing, and still has its vote on position 1.
+    _ = run_command("rebuild --into new a b")
+    expect run_command("repair --prune a b new").exit_code == 0
+    main_host().run_function(() => remove_partly("b", leaves_directories))
+
+    expect "1 rebuild of folder 3\n".starts_with(run_command("log b c").stdout)
+    result = run_command("propose -c two b c")
+    expect (result.exit_code, result.stdout) == (1, "")
+    expect run_command("log a new c").stdout == "1 rebuild of folder 3\n"
+  })
+}
+
 // Removes the files of one of b's directories of ballots, as the start of a removal may.
 fn remove_ballots_of_b(is_first: Bool) {
   paths = files_in(".claim").filter(path => path.starts_with("b/")).sorted()

@@ -364,14 +364,14 @@ fn BallotBox.remove_ballots(self, last: Position, patience: Duration) -> Bool {
     // An outage can leave a position with more files than one visit has time for.
     for name in @ballot_names(position) {
       @ballots.remove_tree("{position}/{name}", durable: false)
-      if Clock.monotonic() > deadline { return false }
+      if Clock.monotonic() >= deadline { return false }
     }
 
     @ballots.remove_tree("{position}", durable: false) catch io.Error { reason: :not_empty, .. } {
       return false  // A late proposer has just added a file.
     }
 
-    if Clock.monotonic() > deadline { return false }
+    if Clock.monotonic() >= deadline { return false }
   }
 
   true

@@ -148,6 +148,36 @@ test "marking doesn't bring back a label, or touch the one that took its place" 
   expect Fs.files.get("a/label")?.utf8_lossy() == successor.map(new => seal(new))
 }
 
+fn remove_ballots(marked: Mark, patience: Duration) -> Bool {
+  visit("a", store => store.remove_ballots(marked, patience)).1
+}
+
+fn claim_files() -> List<Text> { Fs.files.keys().filter(path => path.ends_with(".claim")) }
+
+test "a removal that's out of time still takes a file from each box" {
+  create("a", label)
+  for proposer in 0..3 { _ = exchange(1, claim_by(proposer)) }
+  marked = mark(1)
+  for left in [4, 2, 0, 0] {
+    expect not remove_ballots(marked, 0s)
+    expect claim_files().size == left
+  }
+
+  expect remove_ballots(marked, 0s)
+}
+
+test "a claim that comes just before its directory is removed only delays the removal" {
+  create("a", label)
+  io.make_folders("a/store-5/ballots/1")
+  marked = mark(1)
+
+  // The library tries both before and after it empties the directory.
+  for _ in 0..2 { FileControl.remove_in.answer_next(:failed(:not_empty)) }
+
+  expect not remove_ballots(marked, 1h)
+  expect remove_ballots(marked, 1h) and not Fs.is_folder("a/store-5/ballots/1")
+}
+
 test "a record replaces a damaged one, but not a different one" {
   create("a", label)
   expect record_at(10) == :absent

@@ -3,8 +3,8 @@ import ./entries { Position, Voters }
 import ./group { Group }
 import ./store { Trouble }
 
-// A visit has to end within the timeout, so it gives each box only a part of that.
-const parts_per_timeout = 8
+// A visit has to end within the timeout, so it spends only a part of that on removals.
+const parts_per_timeout = 4
 
 // The group's folders have to be the `voters`, with durable records up to `last`. One that fails is
 // left with a trouble, and the others go on.
@@ -19,16 +19,16 @@ pub fn prune(edit group: Group, last: Position, voters: Voters) {
   )
 
   patience = group.timeout / parts_per_timeout
-  var unfinished = marked.map(answer => answer.value)
-  while not unfinished.is_empty() {
+  var backlogs = marked.map(answer => answer.value)
+  while backlogs.any(backlog => not backlog.positions.is_empty()) {
     visits = group.ask_until(
       answers => answers.size == size,
       store => {
-        mark = try unfinished.first_where(one => one.folder == store.label.id)
-        if store.remove_ballots(mark, patience) { none } else { some(mark) }
+        backlog = try backlogs.first_where(one => one.folder == store.label.id)
+        some(store.remove_ballots(backlog, patience))
       },
     )
 
-    unfinished = visits.filter_map(answer => answer.value)
+    backlogs = visits.filter_map(answer => answer.value)
   }
 }

@@ -345,49 +345,46 @@ fn BallotBox.add_mark(self, last: Position) {
   }
 }
 
-// Shows that a folder will never again vote on the positions up to `last`.
-pub type Mark { pub readonly folder: Id, pub readonly last: Position }
+// Positions that a folder will never again vote on, and still has ballots of.
+pub type Backlog { pub readonly folder: Id, pub readonly positions: List<Position> }
 
 // Every voter has to have durable records of the positions up to `last`.
-pub fn Store.mark_as_pruned(self, last: Position) -> Mark {
+pub fn Store.mark_as_pruned(self, last: Position) -> Backlog {
   @shut_out_earlier_releases()
   for box in @boxes { box.add_mark(last) }
-  Mark { folder: @label.id, last }
+  positions = union(@boxes.map(box => positions_named(box.ballots.list_names())))
+  Backlog { folder: @label.id, positions: positions.filter(position => position <= last) }
 }
 
-// Removes the ballots up to `last`, but stops once that has taken `patience`. Returns true if it
-// got to the end.
-fn BallotBox.remove_ballots(self, last: Position, patience: Duration) -> Bool {
-  positions = positions_named(@ballots.list_names()).filter(position => position <= last)
-  deadline = Clock.monotonic() + patience
-  for position in positions {
-    // An outage can leave a position with more files than one visit has time for.
-    for name in @ballot_names(position) {
-      @ballots.remove_tree("{position}/{name}", durable: false)
-      if Clock.monotonic() >= deadline { return false }
-    }
-
-    @ballots.remove_tree("{position}", durable: false) catch io.Error { reason: :not_empty, .. } {
-      return false  // A late proposer has just added a file.
-    }
-
+// Returns false if it stopped early, since an outage can leave a position with more files than one
+// visit has time for.
+fn BallotBox.remove_ballots(self, position: Position, deadline: MonotonicTime) -> Bool {
+  for name in @ballot_names(position) {
+    @ballots.remove_tree("{position}/{name}", durable: false)
     if Clock.monotonic() >= deadline { return false }
+  }
+
+  @ballots.remove_tree("{position}", durable: false) catch io.Error { reason: :not_empty, .. } {
+    return false  // A late proposer has just added a file.
   }
 
   true
 }
 
-// Spends about `patience` on removing each box's marked ballots. Returns true if they're all gone.
-pub fn Store.remove_ballots(self, mark: Mark, patience: Duration) -> Bool {
-  proved require mark.folder == @label.id
+// Works on the backlog for about as long as `patience`, and returns what's left of it.
+pub fn Store.remove_ballots(self, backlog: Backlog, patience: Duration) -> Backlog {
+  proved require backlog.folder == @label.id
 
-  var is_done = true
-  for box in @boxes {
-    if not box.remove_ballots(mark.last, patience) { is_done = false }
-    box.ballots.sync()
+  deadline = Clock.monotonic() + patience
+  var done = 0
+  for position in backlog.positions {
+    if not @boxes.all(box => box.remove_ballots(position, deadline)) { break }
+    done += 1
+    if Clock.monotonic() >= deadline { break }
   }
 
-  is_done
+  for box in @boxes { box.ballots.sync() }
+  Backlog { folder: backlog.folder, positions: copy backlog.positions[done..] }
 }
 
 fn Store.has_pruned(self, position: Position) -> Bool {

@@ -99,7 +99,7 @@ test "work on ballots is void if they're marked during it, even if it fails" {
   })).1 is none
 }
 
-fn mark(last: Position) -> Mark { visit("a", store => store.mark_as_pruned(last)).1 }
+fn mark(last: Position) -> Backlog { visit("a", store => store.mark_as_pruned(last)).1 }
 
 test "marks survive a power loss, are never lowered, and don't pile up" {
   create("a", label)
@@ -148,34 +148,35 @@ test "marking doesn't bring back a label, or touch the one that took its place" 
   expect Fs.files.get("a/label")?.utf8_lossy() == successor.map(new => seal(new))
 }
 
-fn remove_ballots(marked: Mark, patience: Duration) -> Bool {
-  visit("a", store => store.remove_ballots(marked, patience)).1
+fn remove_ballots(backlog: Backlog, patience: Duration) -> Backlog {
+  visit("a", store => store.remove_ballots(backlog, patience)).1
 }
 
 fn claim_files() -> List<Text> { Fs.files.keys().filter(path => path.ends_with(".claim")) }
 
-test "a removal that's out of time still takes a file from each box" {
+test "a removal that's out of time still takes a file or a directory" {
   create("a", label)
-  for proposer in 0..3 { _ = exchange(1, claim_by(proposer)) }
-  marked = mark(1)
-  for left in [4, 2, 0, 0] {
-    expect not remove_ballots(marked, 0s)
-    expect claim_files().size == left
+  for position in [1, 1, 2] { _ = exchange(position, claim_by(claim_files().size)) }
+  var backlog = mark(2)
+  for files in [5, 4, 3, 2, 2, 1, 0] {
+    backlog = remove_ballots(backlog, 0s)
+    expect claim_files().size == files and not backlog.positions.is_empty()
   }
 
-  expect remove_ballots(marked, 0s)
+  expect remove_ballots(backlog, 0s).positions.is_empty()
 }
 
 test "a claim that comes just before its directory is removed only delays the removal" {
   create("a", label)
-  io.make_folders("a/store-5/ballots/1")
-  marked = mark(1)
+  io.make_folders("a/store-5/mirror/1")
+  backlog = mark(1)
 
-  // The library tries both before and after it empties the directory.
+  // The first answer is for the other box. The library tries before and after emptying this one.
+  FileControl.remove_in.answer_next(:failed(:missing))
   for _ in 0..2 { FileControl.remove_in.answer_next(:failed(:not_empty)) }
-
-  expect not remove_ballots(marked, 1h)
-  expect remove_ballots(marked, 1h) and not Fs.is_folder("a/store-5/ballots/1")
+  expect remove_ballots(backlog, 1h).positions == [1]
+  expect remove_ballots(backlog, 1h).positions.is_empty()
+  expect not Fs.is_folder("a/store-5/mirror/1")
 }
 
 test "a record replaces a damaged one, but not a different one" {

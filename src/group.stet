@@ -222,6 +222,10 @@ pub fn Group.note_non_voters(edit self, slot: Slot) {
 
 // Returns the numbers of the slot's voters that none of the folders has been seen to be.
 pub fn Group.absent_voters(self, slot: Slot) -> List<Int> {
+  claim result.is_empty() == every voter in slot.voters {
+    any site in @sites { site.label?.id == voter }
+  }
+
   var numbers = List<Int>()
   for index, voter in slot.voters {
     if not @sites.any(site => site.label?.id == voter) { numbers.push(index + 1) }

@@ -42,6 +42,9 @@ claim never uses proposer.exchange except [proposer.run_ballot]
 claim never uses proposer.run_ballot except [Proposer.settle]
 claim never uses Proposer.compete except [Proposer.append, Proposer.append_keyed, rebuild.rebuild]
 claim never uses store.create except [setup.init, rebuild.label_anew]
+claim never uses Store.mark_as_pruned except [prune.prune]
+claim never uses Store.remove_ballots except [prune.prune]
+claim never uses prune.prune except [repair_and_prune]
 
 claim never uses files except [
   files.read,
@@ -270,6 +273,11 @@ fn print_log(edit group: Group) {
 
 // Returns the slot after the entries that it counted.
 fn repair_all(edit group: Group) -> Slot {
+  claim if succeeds { last repair.repair returned done and done.next == result }
+  claim if succeeds {
+    every site in group.sites { site.trouble is none }
+  }
+
   done = repair.repair(edit group)
   for decision in done.settled { Console.print("Settled {decision.line()}.") }
   for site, count in done.copied {
@@ -289,6 +297,11 @@ fn repair_all(edit group: Group) -> Slot {
 
 // Returns the exit code.
 fn repair_and_prune(edit group: Group) -> u8 {
+  // It prunes just the entries that a successful repair counted, and needs those who vote next.
+  claim before prune.prune(_, up_to, voters) {
+    last repair_all returned next and up_to == next.position - 1 and voters == next.voters
+  }
+
   next = repair_all(edit group)
   absent = group.absent_voters(next)
   for number in absent { warn("folder {number} is absent") }
@@ -312,6 +325,10 @@ fn rebuild_folder(files: [cli.File], request: Rebuild, timeout: Duration) {
 
 // Returns the exit code.
 fn run(options: Options) -> u8 {
+  claim before repair_and_prune(_) {
+    options.action is :repair(_, request) and request.should_prune
+  }
+
   match options.action {
     :init(files) => {
       setup.init(files.map(folder_of), options.timeout)

@@ -24,6 +24,12 @@ fn exchange(edit group: Group, slot: Slot, slip: Slip) -> (Decision?, List<Reply
   claim if succeeds and result.0 is some(decision) { decision.slot.position == slot.position }
 
   answers = group.ask(store => {
+    // A folder votes only if it had no mark for the position after its slips were read.
+    claim if succeeds and result is :slips(slips) {
+      Store.exchange returned slips
+        and after Store.exchange returned _ { Store.has_pruned(_, slot.position) returned false }
+    }
+
     if store.read_record(slot.position) is :held(decision) { return Response.record(decision) }
     if not slot.voters.has(store.label.id) { fail Trouble.not_a_voter }
     if store.unless_pruned(slot.position, () => store.exchange(slot.position, slip))

@@ -333,6 +333,12 @@ fn Store.shut_out_earlier_releases(self) {
 
 // A mark is never replaced, so a slow process can't lower it.
 fn BallotBox.add_mark(self, last: Position) {
+  claim if succeeds {
+    last io.Folder.sync(_, path) returned _ and path == marks_directory
+  }
+
+  claim before io.Folder.remove(_, _) { io.Folder.sync(_, marks_directory) returned _ }
+
   @ballots.make_folders(marks_directory)
   path = "{marks_directory}/{last}"
   _ = @ballots.create_new(path, replacing: none) catch io.Error { reason: :exists, .. } {}
@@ -350,6 +356,16 @@ pub type Backlog { pub readonly folder: Id, pub readonly positions: List<Positio
 
 // Every voter has to have durable records of the positions up to `last`.
 pub fn Store.mark_as_pruned(self, last: Position) -> Backlog {
+  // Earlier releases are shut out first, and then every box gets a mark that covers the backlog.
+  claim before BallotBox.add_mark(_, _) { Store.shut_out_earlier_releases returned _ }
+  claim if succeeds {
+    result.folder == @label.id
+      and every position in result.positions { position <= last }
+      and every box in @boxes {
+        any BallotBox.add_mark(used, marked) returned _ { used.path == box.path and marked == last }
+      }
+  }
+
   @shut_out_earlier_releases()
   for box in @boxes { box.add_mark(last) }
   positions = union(@boxes.map(box => positions_named(box.ballots.list_names())))
@@ -374,6 +390,11 @@ fn BallotBox.remove_ballots(self, position: Position, deadline: MonotonicTime) -
 // Works on the backlog for about as long as `patience`, and returns what's left of it.
 pub fn Store.remove_ballots(self, backlog: Backlog, patience: Duration) -> Backlog {
   proved require backlog.folder == @label.id
+  claim before BallotBox.remove_ballots(_, position, _) { backlog.positions.has(position) }
+  claim if succeeds {
+    result.folder == backlog.folder
+      and every position in result.positions { backlog.positions.has(position) }
+  }
 
   deadline = Clock.monotonic() + patience
   var done = 0
@@ -388,6 +409,14 @@ pub fn Store.remove_ballots(self, backlog: Backlog, patience: Duration) -> Backl
 }
 
 fn Store.has_pruned(self, position: Position) -> Bool {
+  claim if succeeds and not result {
+    every box in @boxes {
+      any BallotBox.marks(used) returned marks {
+        used.path == box.path and every mark in marks { mark < position }
+      }
+    }
+  }
+
   @boxes.any(box => box.marks().any(last => position <= last))
 }
 
@@ -598,6 +627,16 @@ fn Store.observe_boxes(self, position: Position) -> Sight {
 
 // Reads a position without changing it.
 pub fn Store.observe(self, position: Position) -> Sight {
+  // It shows ballots only if it found no mark after reading them.
+  claim if succeeds and not result.is_pruned {
+    Store.observe_boxes(_, position) returned result
+      and after Store.observe_boxes returned _ { Store.has_pruned(_, position) returned false }
+  }
+
+  claim if succeeds and Store.has_pruned never returned true {
+    Store.observe_boxes(_, position) returned result
+  }
+
   @unless_pruned(position, () => @observe_boxes(position))
     else Sight { record: @read_record(position), slips: [], damaged: [], is_pruned: true }
 }

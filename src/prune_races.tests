@@ -91,6 +91,19 @@ test "a frozen prune holds up no proposer and no other prune" with scenarios {
   })
 }
 
+test "a prune whose visit runs out of time goes on in the next one" with scenarios {
+  set_time_limit(120s)
+  step = each(1..=last_prune_step)
+  with_group(() => {
+    _ = run_command("propose -c x a b c")
+    (frozen, _) = freeze(prune, step, () => tasks.sleep(1s))
+    expect frozen == printed(
+      "Every folder is up to date, with 1 entry.\nPruned the ballots up to position 1.\n"
+    )
+    expect ballot_files().is_empty()
+  })
+}
+
 fn check_answers() {
   for command in ["log b c", "find -k k a c"] {
     expect run_command(command) == printed("1 \"x\" key k\n")

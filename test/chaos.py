@@ -1,5 +1,6 @@
 #!/usr/bin/env python3
-"""Runs real proposers on five folders, while it freezes and kills them and takes folders away.
+"""Runs real proposers on five folders, while it freezes and kills them, takes folders away and
+prunes.
 
 Then it checks what each of them was told against the final list. It runs in an empty folder.
 """
@@ -13,7 +14,7 @@ import time
 PROGRAM = os.environ["PROGRAM"]
 FOLDERS = ["a", "b", "c", "d", "e"]
 PROPOSERS = 5
-DISASTERS = 30
+DISASTERS = 38
 REMOVALS = ["rm -r {}/*", "rm -rf {}", "find {} -mindepth 1 -delete", "find {} -type f -delete"]
 
 
@@ -98,13 +99,18 @@ class KeyedProposer(Proposer):
 
 def strike(running):
     victim, folder = random.choice(running), random.choice(FOLDERS)
-    disaster = random.choice(["freeze", "kill", "unplug", "empty"])
+    disaster = random.choice(["freeze", "kill", "unplug", "empty", "prune"])
     if disaster == "freeze":
         victim.process.send_signal(signal.SIGSTOP)
         run("propose", "--command=while-frozen", *FOLDERS)
         victim.process.send_signal(signal.SIGCONT)
     elif disaster == "kill":
         victim.kill()
+    elif disaster == "prune":
+        victim.process.send_signal(signal.SIGSTOP)
+        run("propose", "--command=before-pruning", *FOLDERS)
+        run("repair", "--prune", *FOLDERS)
+        victim.process.send_signal(signal.SIGCONT)
     elif disaster == "unplug":
         os.rename(folder, "away")
         run("propose", "--command=while-away", *FOLDERS)
@@ -137,6 +143,7 @@ def main(kind):
     run("propose", "--command=end", *FOLDERS)
     run("repair", *FOLDERS)
     log = run("log", *FOLDERS)
+    run("repair", "--prune", *FOLDERS)
     assert run("log", "a", "b", "c") == log == run("log", "c", "d", "e")
     lines = log.splitlines()
     assert [int(line.split()[0]) for line in lines] == list(range(1, len(lines) + 1))

@@ -23,3 +23,11 @@ agree rebuild --into a b c > /dev/null
 echo '322 rebuild of folder 1' >> expected
 agree log a c | cmp - expected
 [ "$(agree inspect a b c | grep -c 'is decided')" = 322 ]
+
+# Two prunes at once both finish.
+agree repair --prune a b c > pruned-1 &
+agree repair --prune c b a > pruned-2
+wait $!
+[ "$(cat pruned-* | grep -c '^Pruned the ballots up to position 322\.$')" = 2 ]
+[ "$(find a b c -name '*.claim' -o -name '*.offer')" = '' ]
+agree log a c | cmp - expected

@@ -23,3 +23,8 @@ rm ./*/store-*/decided/1
 agree inspect a b > report
 grep -q '^Position 1 is decided' report
 [ "$(agree propose -c y a b)" = '2 "y"' ]
+
+# Removing them can take longer.
+timeout 120 "$PROGRAM" --timeout 20s repair --prune a b new > report
+grep -q '^Pruned the ballots up to position 2\.$' report
+[ "$(find a -name '*.claim')" = '' ]

@@ -44,6 +44,7 @@ claim never uses Proposer.compete except [Proposer.append, Proposer.append_keyed
 claim never uses store.create except [setup.init, rebuild.label_anew]
 claim never uses Store.mark_as_pruned except [prune.prune]
 claim never uses Store.remove_ballots except [prune.prune]
+claim never uses store.BallotBox.remove_ballots except [Store.remove_ballots]
 claim never uses prune.prune except [repair_and_prune]
 
 claim never uses files except [

@@ -337,6 +337,7 @@ fn BallotBox.add_mark(self, last: Position) {
     last io.Folder.sync(_, path) returned _ and path == marks_directory
   }
 
+  claim before io.Folder.create_new(_, path) { path == "{marks_directory}/{last}" }
   claim before io.Folder.remove(_, _) { io.Folder.sync(_, marks_directory) returned _ }
 
   @ballots.make_folders(marks_directory)
@@ -375,6 +376,13 @@ pub fn Store.mark_as_pruned(self, last: Position) -> Backlog {
 // Returns false if it stopped early, since an outage can leave a position with more files than one
 // visit has time for.
 fn BallotBox.remove_ballots(self, position: Position, deadline: MonotonicTime) -> Bool {
+  claim before io.Folder.remove_tree(_, path) {
+    path == "{position}"
+      or any BallotBox.ballot_names returned names {
+        any name in names { path == "{position}/{name}" }
+      }
+  }
+
   for name in @ballot_names(position) {
     @ballots.remove_tree("{position}/{name}", durable: false)
     if Clock.monotonic() >= deadline { return false }

@@ -82,3 +82,106 @@ These are known gaps, or look deliberate. I tried each, and each could hurt a us
 - **A prune doesn't free what `find b -type f -delete` leaves,** which is one of README.md's ways to
   empty a folder. At 2,000 entries, b took 24 MB after a rebuild and a prune, and a took 8 MB. At
   that rate 50,000 would take about 600 MB, where the ticket asks for under 250 MB.
+
+## 2027-01-09, a second review, at 71974bc
+Three more bugs. None loses data or breaks agreement. The code hasn't changed since the review
+above, so its bugs are still open, and these are numbered after them.
+
+### What I tried
+I read the program, apart from its model and unit tests, and looked where the first review didn't.
+- Processes of unequal speed, readers and repairs beside a group that's never idle, clients that
+  retry through an outage, and 300 proposers at once.
+- About 8,000 runs of the built program, each with an error, a hang or a kill at one system call of
+  `init`, `propose`, `find`, `rebuild` or a prune. None gave a wrong answer.
+- 160 random histories of 70 steps, on groups of two to six, with kills, disk errors, damaged records
+  and summaries, prunes, and replaced folders that came back. All that was printed agreed.
+- Every Unicode character but NUL in keyed commands, signals, closed standard streams, low limits on
+  files and memory, and a system without `openat2` or `RENAME_NOREPLACE`.
+
+Slow and failing disks were imitated. I didn't try a real power cut or a network file system either.
+
+### Bugs
+Each input starts with `agree init a b c`.
+
+**3. A slower process never gets its turn while a faster one keeps proposing.**
+
+Here one process's syncs take 20 ms longer, as they might from another computer. Its rival proposes
+about nine commands a second.
+
+```sh
+slow() { strace -f --seccomp-bpf -o /dev/null -e trace=fsync -e inject=fsync:delay_exit=20ms "$@"; }
+timeout 180 sh -c 'while agree propose -c fast a b c; do sleep 0.1; done' > out &
+sleep 1; time slow agree propose -c slow a b c
+```
+
+It should be decided within seconds. It takes 0.4 s alone, every folder answers in time, and the
+group is mostly idle. README.md says "Rivals take turns", and its measure is that no command waits
+over 2 s.
+
+It printed nothing for 179 s, and then `1587 "slow"`, only once the rival had stopped. `propose -k`
+and `cancel` did the same. So the weaker computer can't add or cancel a command, and gets no error.
+
+- With no `sleep` in the rival's loop, a delay of 5 ms was enough. It also happens without strace.
+  Under `nice -n 19` on a busy core, a proposal that takes 0.7 s alone outlasted a rival of 120 s.
+- Beside that rival, `slow agree repair --prune a b c` and `slow agree log a b c` didn't end until
+  it stopped, after 90 s. The list had about 120 entries when they began, and on the final one of
+  about 7,000 each takes under 6 s. The ticket wants a nightly prune with no pause in the group's work.
+
+**4. While clients retry during an outage, `inspect` calls the surviving folder hung.**
+
+```sh
+agree propose -c one a b c; mv b b.away; mv c c.away
+for i in $(seq 12); do timeout 180 sh -c 'until agree propose -c x a b c; do :; done' 2> /dev/null & done
+sleep 90; agree inspect a b c
+```
+
+It should show position 2's claims, and say `1 can vote` and `a votes as folder 1`. The folder is
+healthy, and answered all 50,276 of those proposals in my run of seven minutes.
+
+From the first minute on, 21 of 23 reports took 4 s, and said this, just when an operator would be
+looking for the folders that have failed:
+
+```text
+Position 2 is open
+  It needs 2 of its 3 folders, and 0 can vote. The others may hold a decision.
+Folders
+  a didn't answer in time.
+```
+
+Once the clients stop, it reads the same files in 0.1 s, or 0.7 s beside twelve busy loops. With four
+clients, it was right throughout 200 s.
+
+**5. In a busy group, `repair` reports copies that it never made.**
+
+```sh
+timeout 20 agree propose $(seq -f -cx%g 9000) a b c > out &
+strace -f --seccomp-bpf -o calls -e trace=/rename agree repair a b c; grep -c 'rename.*(' calls
+```
+
+It should count only the records that it copied. No folder had been away or lost anything, and these
+lines are how the owner of a nightly job would learn that one had.
+
+One of eight runs printed `Copied 124 records to a.`, 123 to b and 124 to c, having put no file in
+place. Another claimed 187 to each, and wrote six in all. Without strace, 27 of 40 runs reported
+copies.
+
+### For the owner to decide
+These are known gaps, or look deliberate. I tried each, and each could hurt a user.
+- **An abandoned rebuild can finish the group later.** With c unplugged, kill `rebuild --into d a b`
+  after its offer, delete d, and plug c back in. Then lose a. b and c are a healthy majority, but
+  `propose b c` adopts the rebuild, which takes c's vote away. Nothing can be decided or rebuilt
+  again. README.md doesn't warn against discarding the target of an unfinished rebuild.
+- **Folders that can be read but not synced show nothing.** If syncs fail with EROFS, as on a disk
+  that has gone read-only after an error, `log` and `inspect` print no entry, and say `none of the
+  folders has a readable label`. Those are the surviving files that SPEC.md's inspector is for.
+- **One foreign folder stops a healthy majority.** After `rm -rf c; agree init c`, `propose`,
+  `inspect` and `rebuild` on a, b and c exit with 2, until c is emptied or left off the command line.
+- **`repair` doesn't replace a record that can't be read,** as with a bad sector, though the other
+  folders have it. `repair`, the prune and that folder's `rebuild` all fail, and name the file.
+- **A folder that's slow but not hung sets everybody's pace, and isn't named.** With 200 ms a sync
+  in c alone, a proposal took 4 s, which is twice the timeout.
+- **Emptying an earlier release's folder can give two commands one position,** as README.md warns.
+  After `propose -c one a b`, I stopped `find b -type f -delete` just before the label. In 3 of 12
+  groups, `propose -c two b c` then printed `1 "two"`. Nothing says which folders are of that kind.
+- **`rebuild` ignores `--number` if its target votes already.** `--into b --number 3`, or even 99,
+  exits with 0 and says that b votes as folder 2. A script would take folder 3 for rebuilt.
